@@ -1,0 +1,23 @@
+// Streets for the other tests to try.
+import random
+import ./color { Color }
+import ./notation
+import ./street { Lane, Street }
+
+pub fn street_of(code: Str) -> Street { notation.parse(code) else panic("{code} isn't a street") }
+
+pub type Seed = u32
+
+// Any street may come of some seed, up to the given size. Generated lists would seldom be of one
+// length, and would be mostly alike.
+pub fn sample_street(seed: Seed, max_lanes: Int = 5, max_length: Int = 8) -> Street {
+  var dice = random.new(seed)
+  length = 3 + dice.below(max_length - 2)
+  var lanes = List<Lane>()
+  for _ in 0..2 + dice.below(max_lanes - 1) {
+    spots: List<Color?> = List.filled_by(length, _ => Color.all.get(dice.below(5)))
+    lanes.push(Lane { heading: if dice.below(2) == 0 { :east } else { :west }, spots })
+  }
+
+  Street.of(lanes) else panic("the sample is too large")
+}
