@@ -87,9 +87,49 @@ fn Street.pair_at(self, lane: Int, column: Int) -> Pair? {
   Pair { column, neighbor: lane + 1, color: try blend(walker, @at(lane + 1, column)) }
 }
 
+spec fn are_all_different(one: Color?, other: Color?, third: Color) -> Bool {
+  one is not none and other is not none and one != other and one != third and other != third
+}
+
+// Whether the walker who arrives at `column` finds another color there, in the lane `side`.
+spec fn Street.comes_alongside(self, lane: Int, column: Int, side: Int) -> Bool {
+  require @has_lane(lane), 0 <= column < @length
+
+  (walker, neighbor) = (@arrival(lane, column), @at(side, column))
+  walker is not none and neighbor is not none and walker != neighbor
+}
+
 // The pairs that would brush if this lane advanced, from left to right.
 pub fn Street.pairs(self, lane: Int) -> List<Pair> {
   require @has_lane(lane)
+
+  // Each pair is a walker and an umbrella right beside it, and gets the color that neither has.
+  claim every pair in result {
+    0 <= pair.column < @length
+      and (pair.neighbor == lane - 1 or pair.neighbor == lane + 1)
+      and are_all_different(
+        @arrival(lane, pair.column),
+        @at(pair.neighbor, pair.column),
+        pair.color,
+      )
+  }
+
+  // No two pairs share a column, so no umbrella is in two of them.
+  claim every later in 0..result.size {
+    every earlier in 0..later { result[earlier].column < result[later].column }
+  }
+
+  // No walker who comes alongside another color is left out.
+  claim every column in 0..@length {
+    if @comes_alongside(lane, column, lane - 1) or @comes_alongside(lane, column, lane + 1) {
+      any pair in result { pair.column == column }
+    }
+  }
+
+  // The upper neighbor comes first.
+  claim every pair in result {
+    if @comes_alongside(lane, pair.column, lane - 1) { pair.neighbor == lane - 1 }
+  }
 
   var pairs = List<Pair>()
   for column in 0..@length {
@@ -99,13 +139,67 @@ pub fn Street.pairs(self, lane: Int) -> List<Pair> {
   pairs
 }
 
+pub spec fn Street.has_shape_of(self, other: Street) -> Bool {
+  @length == other.length
+    and @lanes.size == other.lanes.size
+    and (every row in 0..@lanes.size { @lanes[row].heading == other.lanes[row].heading })
+}
+
+spec fn is_paired(pairs: [Pair], lane: Int, row: Int, column: Int) -> Bool {
+  any pair in pairs {
+    pair.column == column and (row == lane or row == pair.neighbor)
+  }
+}
+
+// What's in a spot once `lane` has taken its step, and before any pair has turned.
+spec fn Street.before_turning(self, lane: Int, row: Int, column: Int) -> Color? {
+  require @has_lane(lane), 0 <= column < @length
+
+  if row == lane { @arrival(lane, column) } else { @at(row, column) }
+}
+
+// A pair adds two umbrellas to its own color, and takes one from each of the others.
+pub spec fn gain(pairs: [Pair], color: Color) -> Int {
+  3 * pairs.count(pair => pair.color == color) - pairs.size
+}
+
 // The street after one move: the lane takes a step around its loop, and each pair turns.
 pub fn Street.advanced(self, lane: Int) -> Street {
   require @has_lane(lane)
+  claim result.has_shape_of(self)
 
+  // Both umbrellas of each pair turn.
+  claim every pair in @pairs(lane) {
+    result.at(lane, pair.column) == pair.color
+      and result.at(pair.neighbor, pair.column) == pair.color
+  }
+
+  // Nothing else changes, apart from the lane's step.
+  claim every row in 0..@lanes.size {
+    every column in 0..@length {
+      is_paired(@pairs(lane), lane, row, column)
+        or result.at(row, column) == @before_turning(lane, row, column)
+    }
+  }
+
+  claim every color: Color {
+    result.count(color) == @count(color) + gain(@pairs(lane), color)
+  }
+
+  pairs = @pairs(lane)
   var next = copy self
   next.walk(lane)
-  for pair in @pairs(lane) {
+  for done, pair in pairs {
+    invariant every color: Color {
+      next.count(color) == @count(color) + gain(pairs[..done], color)
+    }
+
+    invariant every later in done..pairs.size {
+      column = pairs[later].column
+      next.at(lane, column) == @arrival(lane, column)
+        and next.at(pairs[later].neighbor, column) == @at(pairs[later].neighbor, column)
+    }
+
     next.put(lane, pair.column, pair.color)
     next.put(pair.neighbor, pair.column, pair.color)
   }
@@ -115,6 +209,7 @@ pub fn Street.advanced(self, lane: Int) -> Street {
 
 fn Street.walk(edit self, lane: Int) {
   require @has_lane(lane)
+  claim every color: Color { @count(color) == old @count(color) }
 
   steps_left = if @lanes[lane].heading is :west { 1 } else { @length - 1 }
   @lanes[lane].spots.rotate_left(steps_left)
@@ -122,6 +217,9 @@ fn Street.walk(edit self, lane: Int) {
 
 pub fn Street.put(edit self, lane: Int, column: Int, spot: Color?) {
   require @has_lane(lane), 0 <= column < @length
+  claim every color: Color {
+    @count(color) == old @count(color) - Int(old @at(lane, column) == color) + Int(spot == color)
+  }
 
   @lanes[lane].spots[column] = spot
 }
