@@ -42,6 +42,8 @@ pub fn Street.at(self, lane: Int, column: Int) -> Color? {
 }
 
 pub fn Street.count(self, color: Color) -> Int {
+  claim result >= 0
+
   @lanes.sum(lane => lane.spots.count(spot => spot == color))
 }
 

@@ -1,0 +1,36 @@
+// The one argument by which the page calls a color impossible.
+//
+// A pair changes the three counts by -1, -1 and +2, which are all the same when divided by three.
+// So two counts that leave different remainders always will, and can never both be zero.
+import ./color { Color }
+import ./route { end_of }
+import ./street { Street }
+
+pub fn remainder(street: Street, color: Color) -> Int { street.count(color) % 3 }
+
+// Whether the remainders prove that the street can never be all this color.
+pub fn rule_out(street: Street, color: Color) -> Bool {
+  (first, second) = color.others()
+  remainder(street, first) != remainder(street, second)
+}
+
+proof fn a_move_keeps_the_ruling(street: Street, lane: Int, color: Color) {
+  require street.has_lane(lane)
+  claim rule_out(street.advanced(lane), color) == rule_out(street, color)
+}
+
+pub proof fn a_route_keeps_the_ruling(start: Street, route: [Int], color: Color) {
+  claim rule_out(end_of(start, route), color) == rule_out(start, color)
+
+  last = route.last() else return
+  earlier = route[..route.size - 1]
+  a_route_keeps_the_ruling(start, earlier, color)
+  if start.has_lane(last) { a_move_keeps_the_ruling(end_of(start, earlier), last, color) }
+}
+
+// Nobody is told to give up on a color that some route, however long, would have reached.
+pub proof fn no_route_reaches_a_ruled_out_color(start: Street, route: [Int], color: Color) {
+  claim if rule_out(start, color) { not end_of(start, route).is_all(color) }
+
+  a_route_keeps_the_ruling(start, route, color)
+}
