@@ -1,4 +1,5 @@
 // A route is a list of moves, each of which is the index of a lane.
+import ./color { Color }
 import ./street { Street }
 
 // Where a route leads. A lane that the street doesn't have moves nothing.
@@ -22,4 +23,35 @@ pub fn follow(start: Street, route: [Int]) -> Street {
   }
 
   street
+}
+
+// A street, and the route by which a search came to it.
+pub data Trail { street: Street, route: List<Int> = [] }
+
+pub spec fn Trail.is_from(self, start: Street) -> Bool {
+  @street == end_of(start, @route) and (every lane in @route { start.has_lane(lane) })
+}
+
+pub fn Trail.extended(self, lane: Int) -> Trail {
+  require @street.has_lane(lane)
+  claim every start: Street {
+    if @is_from(start) { result.is_from(start) }
+  }
+
+  Trail { street: @street.advanced(lane), route: @route + [lane] }
+}
+
+// Whether this route can be played, and makes the street all this color.
+pub spec fn solves(start: Street, route: [Int], color: Color) -> Bool {
+  end_of(start, route).is_all(color) and (every lane in route { start.has_lane(lane) })
+}
+
+pub spec fn has_no_route_under(start: Street, color: Color, moves: Int) -> Bool {
+  every route: List<Int> {
+    route.size >= moves or not end_of(start, route).is_all(color)
+  }
+}
+
+pub spec fn has_no_route(start: Street, color: Color) -> Bool {
+  every route: List<Int> { not end_of(start, route).is_all(color) }
 }

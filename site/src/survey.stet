@@ -1,0 +1,107 @@
+// The exact search. It tries every route of one move, then every route of two, and so on, so the
+// first that it finds is a shortest one.
+import ./color { Color }
+import ./route { Trail, end_of, has_no_route, has_no_route_under, solves }
+import ./street { Street }
+
+pub type Step = found(route: List<Int>) | exhausted | unfinished
+
+pub type Survey {
+  pub readonly start: Street,
+  pub readonly color: Color,
+  pub readonly depth: Int,
+  // How many moves it takes to come to each street that has been seen.
+  depths: Map<Street, Int>,
+  // The streets whose moves are still to try, at this depth and at the next.
+  layer: List<Trail>,
+  next_layer: List<Trail>,
+}
+  claim @depth >= 0 and @depths.get(@start) == 0
+  claim every street, moves in @depths { moves <= @depth + 1 and not street.is_all(@color) }
+  claim every trail in @layer { trail.is_from(@start) and trail.route.size == @depth }
+  claim every trail in @next_layer { trail.is_from(@start) and trail.route.size == @depth + 1 }
+  // Each street that has been seen is waiting its turn, or else all its moves have been tried.
+  claim every street, moves in @depths {
+    (moves == @depth and (any trail in @layer { trail.street == street }))
+      or (moves == @depth + 1 and (any trail in @next_layer { trail.street == street }))
+      or (every lane in 0..street.lanes.size {
+        is_within(@depths, street.advanced(lane), moves + 1)
+      })
+  }
+
+spec fn is_within(depths: Map<Street, Int>, street: Street, limit: Int) -> Bool {
+  depths.get(street) is some(moves) and moves <= limit
+}
+
+pub fn Survey.new(start: Street, color: Color) -> Survey {
+  require not start.is_all(color)
+  claim result.start == start and result.color == color
+
+  var depths = Map<Street, Int>()
+  depths[start] = 0
+  Survey { start, color, depth: 0, depths, layer: [Trail { street: start }], next_layer: [] }
+}
+
+pub fn Survey.seen_count(self) -> Int { @depths.size }
+
+// Tries every move from one more street.
+pub fn Survey.step(edit self) -> Step {
+  claim @start == old @start and @color == old @color
+  claim match result {
+    :found(route) =>
+      solves(@start, route, @color) and has_no_route_under(@start, @color, route.size)
+    :exhausted => has_no_route(@start, @color)
+    :unfinished => true
+  }
+
+  prove has_no_route_under(@start, @color, @depth + 1) by { nothing_is_nearer(self) }
+
+  trail = copy (@layer.last() else return @go_deeper())
+  for lane in 0..trail.street.lanes.size {
+    next = trail.extended(lane)
+    if @depths.has(next.street) { continue }
+    if next.street.is_all(@color) { return :found(next.route) }
+    @depths[next.street] = @depth + 1
+    @next_layer.push(next)
+  }
+
+  _ = @layer.pop()
+  :unfinished
+}
+
+fn Survey.go_deeper(edit self) -> Step {
+  require @layer.is_empty()
+
+  if @next_layer.is_empty() {
+    prove every route: List<Int> { not end_of(@start, route).is_all(@color) } by {
+      has_seen(self, route)
+    }
+
+    return :exhausted
+  }
+
+  @layer = replace(edit @next_layer, [])
+  @depth += 1
+  :unfinished
+}
+
+// The survey has seen the end of every route up to its depth, and of every route at all once no
+// street is waiting.
+proof fn has_seen(survey: Survey, route: [Int]) {
+  claim if route.size <= survey.depth
+      or (survey.layer.is_empty() and survey.next_layer.is_empty()) {
+    is_within(survey.depths, end_of(survey.start, route), route.size)
+  }
+
+  if route.size > 0 { has_seen(survey, route[..route.size - 1]) }
+}
+
+pub proof fn nothing_is_nearer(survey: Survey) {
+  claim has_no_route_under(survey.start, survey.color, survey.depth + 1)
+
+  prove every route: List<Int> {
+    route.size > survey.depth or not end_of(survey.start, route).is_all(survey.color)
+  } by {
+    has_seen(survey, route)
+  }
+}
