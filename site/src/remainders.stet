@@ -3,7 +3,7 @@
 // A pair changes the three counts by -1, -1 and +2, which are all the same when divided by three.
 // So two counts that leave different remainders always will, and can never both be zero.
 import ./color { Color }
-import ./route { end_of }
+import ./route { end_of, has_no_route }
 import ./street { Street }
 
 pub fn remainder(street: Street, color: Color) -> Int { street.count(color) % 3 }
@@ -29,8 +29,11 @@ pub proof fn a_route_keeps_the_ruling(start: Street, route: [Int], color: Color)
 }
 
 // Nobody is told to give up on a color that some route, however long, would have reached.
-pub proof fn no_route_reaches_a_ruled_out_color(start: Street, route: [Int], color: Color) {
-  claim if rule_out(start, color) { not end_of(start, route).is_all(color) }
+pub proof fn a_ruled_out_color_has_no_route(start: Street, color: Color) {
+  require rule_out(start, color)
+  claim has_no_route(start, color)
 
-  a_route_keeps_the_ruling(start, route, color)
+  prove every route: List<Int> { not end_of(start, route).is_all(color) } by {
+    a_route_keeps_the_ruling(start, route, color)
+  }
 }

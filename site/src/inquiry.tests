@@ -1,0 +1,41 @@
+import ./route { follow }
+import ./samples { Seed, sample_street, street_of }
+
+test "a color is impossible by the remainders, and never because a search failed" {
+  apart = street_of("Er__-E___-E_y_")
+  expect examine(apart, :red) == :impossible
+  expect examine(apart, :blue) == :ran_out(9)
+}
+
+test "a street that matches already needs no moves" {
+  expect examine(street_of("Eyyy-E___"), :yellow) == :shortest([])
+}
+
+test "the scout finds a route that's beyond the survey" {
+  street = street_of("Wr_r__-Wryr_b-W_brr_-Eyb_yb")
+  :reachable(route, fewest) =
+    examine(street, :blue, limits: Limits { survey_size: 100 }) else panic("no route was found")
+  expect follow(street, route).is_all(:blue)
+  expect fewest == 4
+}
+
+test "when both searches give up, the color is undecided" {
+  street = street_of("Wr_r__-Wryr_b-W_brr_-Eyb_yb")
+  limits = Limits { survey_size: 100, scout_depth: 5 }
+  expect examine(street, :blue, limits: limits) == :undecided(4)
+}
+
+test "a search that's cut short never contradicts a whole one" (seed: Seed, color: Color) {
+  street = sample_street(seed, max_lanes: 2, max_length: 4)
+  whole = examine(street, color)
+  limits = Limits { survey_size: 3, scout_depth: 4, scout_width: 1 }
+  match examine(street, color, limits: limits) {
+    :impossible => expect whole == :impossible
+    :ran_out(seen) => expect whole == :ran_out(seen)
+    :shortest(route) => expect whole.route()?.size == route.size
+    :reachable(route, fewest) =>
+      expect whole is :shortest(best) and fewest <= best.size <= route.size
+    :undecided(fewest) =>
+      expect whole is :ran_out(_) or (whole is :shortest(best) and fewest <= best.size)
+  }
+}
