@@ -1,0 +1,23 @@
+import ./samples { Seed, sample_street, street_of }
+
+test "a game takes no more moves once it's won" {
+  var game = Game(street_of("Er__-E_y_"))
+  expect not game.advance(2) and not game.advance(-1)
+  expect game.advance(0) and game.is_won()
+  expect not game.advance(0)
+  expect game.moves == [0]
+}
+
+// A test checks the claims at each call, which is slow for a long game.
+type FewLanes = List<u8> where it.size <= 10
+
+test "undoing every move goes back through the same streets" (seed: Seed, lanes: FewLanes) {
+  var game = Game(sample_street(seed)), earlier = List<Street>()
+  for lane in lanes {
+    before = copy game.street
+    if game.advance(lane % 5) { earlier.push(before) }
+  }
+
+  for street in reverse earlier { expect game.undo() is not none and game.street == street }
+  expect game.undo() is none
+}
