@@ -1,0 +1,28 @@
+.avenue {
+  position: relative;
+  container-type: size;
+  display: grid;
+  place-items: center;
+  overflow: hidden;
+  border-radius: 16px;
+  background: #1b2433;
+  user-select: none;
+  -webkit-user-select: none;
+}
+
+canvas {
+  position: absolute;
+  inset: 0;
+  width: 100%;
+  height: 100%;
+}
+
+/* The board is the lanes and the arcade at each end. The painter measures it to place the street. */
+#board {
+  --cell: min(100cqw / (var(--length) + 2.1), 100cqh / (var(--lanes) + 2.3), 110px);
+  position: relative;
+  display: grid;
+  grid-auto-rows: var(--cell);
+  width: calc(var(--cell) * (var(--length) + 2));
+  height: calc(var(--cell) * var(--lanes));
+}
