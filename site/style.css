@@ -22,6 +22,42 @@ body {
   background: none;
 }
 
-main {
+h1,
+h2 {
+  font-weight: 600;
+  letter-spacing: 0;
+}
+
+/* Each screen has the avenue, a toolbar under it, and a column of notes beside both. */
+.screen {
   display: grid;
+  grid-template: "avenue notes" minmax(0, 1fr) "toolbar notes" auto / minmax(0, 1fr) 340px;
+  gap: 14px 24px;
+}
+
+.screen > aside {
+  grid-area: notes;
+  display: flex;
+  flex-direction: column;
+  gap: 18px;
+  overflow-y: auto;
+}
+
+.toolbar {
+  grid-area: toolbar;
+  display: flex;
+  flex-wrap: wrap;
+  align-items: center;
+  justify-content: space-between;
+  gap: 12px 20px;
+}
+
+.briefing h2 {
+  margin: 0 0 6px;
+  font-size: 1.7rem;
+}
+
+.briefing p {
+  margin: 0;
+  color: #c3cddd;
 }

@@ -1,9 +1,8 @@
-import ./avenue { Avenue }
-import ./rules/puzzles
+import ./play_screen { PlayScreen }
 
 view Page() {
   <div class="page dark">
     <header><h1>"Umbrellas on the Avenue"</h1></header>
-    <main><Avenue street={puzzles.all[0].street}><span></span></Avenue></main>
+    <PlayScreen/>
   </div>
 }

@@ -1,4 +1,5 @@
 .avenue {
+  grid-area: avenue;
   position: relative;
   container-type: size;
   display: grid;

@@ -1,8 +1,19 @@
-// Reads the street back from the canvas.
-import test_tabs { BrowserTab, TestColor, css }
+// What the page tests share.
+import test_tabs { BrowserTab, TestColor, css, open_blank_tab, wait }
 
-// The letters of the spots as they're painted, as in "r_y-_b_".
+// A few frames a second are enough for a test, and far quicker to paint.
+pub fn open_page(address: Str) -> BrowserTab {
+  tab = open_blank_tab()
+  tab.visit(address)
+  tab.set_frame_rate(4)
+  tab
+}
+
+pub fn score(tab: BrowserTab) -> List<Text> { tab.texts(css(".score div")) }
+
+// The letters of the spots as they're painted once any move has played out, as in "r_y-_b_".
 pub fn painted(tab: BrowserTab, lanes: Int, length: Int) -> Text {
+  wait(1.5s)
   rows = List.filled_by(lanes, row => {
     // This is near the tip, and inside each umbrella's pattern.
     List

@@ -1,0 +1,30 @@
+import test_tabs { css, wait }
+import ./helpers { open_page, painted, score }
+
+with test_tabs
+
+test "the first street is painted spot for spot" {
+  tab = open_page("/")
+  expect painted(tab, 3, 6) == "r_y_r_-_y_r_y-_b__b_"
+  expect score(tab) == ["Moves 0", "Par 1"]
+  expect tab.is_disabled("Undo") and tab.is_disabled("Restart")
+}
+
+test "a move is painted and counted, and Undo and Restart take moves back" {
+  tab = open_page("/")
+  tab.click("Advance lane 3")
+  expect painted(tab, 3, 6) == "r_y_r_-_y_r_r-__b__r"
+  expect tab.attribute("Advance lane 2", "aria-description")
+    == "Walks left: gap, yellow, gap, red, gap, red"
+  tab.click("Advance lane 1")
+  expect painted(tab, 3, 6) == "_b_b_r-_b_b_r-__b__r"
+  expect score(tab)[0] == "Moves 2"
+
+  tab.click("Undo")
+  expect painted(tab, 3, 6) == "r_y_r_-_y_r_r-__b__r"
+  expect score(tab)[0] == "Moves 1"
+  tab.click("Advance lane 3")
+  tab.click("Restart")
+  expect painted(tab, 3, 6) == "r_y_r_-_y_r_y-_b__b_"
+  expect score(tab)[0] == "Moves 0"
+}
