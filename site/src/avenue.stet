@@ -2,17 +2,17 @@
 import browser
 import ./paint/frame { Frame }
 import ./paint/picture
+import ./paint/scene { Scene }
 import ./paint/scenery
-import ./rules/street { Street }
 
-pub view Avenue(street: Street, children: view()) {
+pub view Avenue(scene: Scene, children: view()) {
   fn animate(canvas: HTMLCanvasElement) {
     pen = canvas.get_context("2d") else return
     backdrop = document.element("canvas#scenery").get_context("2d") else return
     var fitted: Frame? = none
     loop {
-      _ = await Window.next_frame()
-      current = frame.measure(street.lanes.size, street.length) else continue
+      seconds = (await Window.next_frame()) / 1000.0
+      current = frame.measure(scene.street.lanes.size, scene.street.length) else continue
       if fitted != current {
         current.fit(pen)
         current.fit(backdrop)
@@ -20,11 +20,11 @@ pub view Avenue(street: Street, children: view()) {
         fitted = current
       }
 
-      picture.paint(pen, current, street)
+      picture.paint(pen, current, scene, Clock.monotonic(), seconds)
     }
   }
 
-  <div class="avenue" style.--lanes={street.lanes.size} style.--length={street.length}>
+  <div class="avenue" style.--lanes={scene.street.lanes.size} style.--length={scene.street.length}>
     <canvas id="scenery" aria-hidden="true"></canvas>
     <canvas
       id="picture"

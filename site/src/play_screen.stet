@@ -2,6 +2,7 @@
 import icons { Icon }
 import ./avenue { Avenue }
 import ./lane_sign
+import ./paint/scene { Scene }
 import ./playing
 import ./rules/puzzles
 import ./rules/street { Lane }
@@ -9,7 +10,7 @@ import ./wording
 
 pub view PlayScreen() {
   <main class="screen">
-    <Avenue street={playing.game.street}>
+    <Avenue scene={Scene { street: playing.game.street, stride: playing.stride }}>
       for index, lane in playing.game.street.lanes key index {
         <LaneButton index={index} lane={lane}/>
       }

@@ -28,3 +28,11 @@ test "a move is painted and counted, and Undo and Restart take moves back" {
   expect painted(tab, 3, 6) == "r_y_r_-_y_r_y-_b__b_"
   expect score(tab)[0] == "Moves 0"
 }
+
+test "presses that come faster than the animation all count" {
+  tab = open_page("/")
+  for lane in [3, 1, 3] { tab.click("Advance lane {lane}") }
+  tab.click("Undo")
+  expect score(tab)[0] == "Moves 2"
+  expect painted(tab, 3, 6) == "_b_b_r-_b_b_r-__b__r"
+}

@@ -1,12 +1,8 @@
 // The arrows in the gaps, and the arcades under which the lanes loop round.
 import browser
-import ../rules/street { Heading, Street }
+import ../rules/street { Street }
+import ./choreography { direction }
 import ./shapes { Pen, line }
-
-// 1 for a lane that walks to the right, and -1 for one that walks to the left.
-pub fn direction(heading: Heading) -> F64 {
-  if heading is :east { 1.0 } else { -1.0 }
-}
 
 // Every spot has an arrow, which shows wherever there's no umbrella over it.
 pub fn paint_arrows(pen: Pen, street: Street) {
