@@ -2,16 +2,22 @@
 import browser
 import ./paint/frame { Frame }
 import ./paint/picture
-import ./paint/scene { Scene }
+import ./paint/scene { Scene, Time }
 import ./paint/scenery
 
+fn time_of_frame(milliseconds: F64) -> Time {
+  if Window.matches_media("(prefers-reduced-motion: reduce)") { return :still }
+  :running(Clock.monotonic(), milliseconds / 1000.0)
+}
+
 pub view Avenue(scene: Scene, children: view()) {
+  // The scenery has a canvas of its own, which is only painted when the frame changes.
   fn animate(canvas: HTMLCanvasElement) {
     pen = canvas.get_context("2d") else return
     backdrop = document.element("canvas#scenery").get_context("2d") else return
     var fitted: Frame? = none
     loop {
-      seconds = (await Window.next_frame()) / 1000.0
+      time = time_of_frame(await Window.next_frame())
       current = frame.measure(scene.street.lanes.size, scene.street.length) else continue
       if fitted != current {
         current.fit(pen)
@@ -20,7 +26,7 @@ pub view Avenue(scene: Scene, children: view()) {
         fitted = current
       }
 
-      picture.paint(pen, current, scene, Clock.monotonic(), seconds)
+      picture.paint(pen, current, scene, time)
     }
   }
 

@@ -1,17 +1,25 @@
 // Paints one frame of the avenue, over its scenery.
 import browser
+import math { tau }
 import ./frame { Frame }
 import ./lanes
-import ./scene { Scene }
+import ./scene { Scene, Time }
 import ./shapes { Pen }
 import ./walker
+import ./weather
 
-pub fn paint(pen: Pen, frame: Frame, scene: Scene, now: MonotonicTime, seconds: F64) {
+pub fn paint(pen: Pen, frame: Frame, scene: Scene, time: Time) {
   bounds = frame.bounds()
+  sunshine = scene.sunshine(time)
   pen.clear_rect(bounds.left, bounds.top, bounds.width, bounds.height)
+  if sunshine > 0.0 { weather.paint_sunshine(pen, bounds, sunshine) }
+  weather.paint_ripples(pen, bounds, time.seconds(), 1.0 - sunshine)
   lanes.paint_arrows(pen, scene.street)
-  figures = scene.figures(now)
+
+  figures = scene.figures(time)
   for figure in figures { walker.paint_underneath(pen, figure) }
-  for figure in figures { walker.paint(pen, figure, seconds, 0.0) }
+  for figure in figures { walker.paint(pen, figure, time.seconds(), tau * sunshine) }
+
   lanes.paint_arcades(pen, scene.street)
+  weather.paint_rain(pen, bounds, time.seconds(), 1.0 - sunshine)
 }

@@ -2,22 +2,41 @@
 import ../rules/street { Street }
 import ./choreography { Figure }
 
-pub const move_time = 900ms
-const undo_time = 400ms
+const move_seconds = 0.9
+const undo_seconds = 0.4
+const clearing_seconds = 1.8
+
+// For someone who has asked for less motion, time is still: the rain hangs, and a move is over at
+// once.
+pub type Time = running(now: MonotonicTime, seconds: F64) | still
+
+pub fn Time.seconds(self) -> F64 {
+  if self is :running(_, seconds) { seconds } else { 0.0 }
+}
 
 // The latest move, or the one that was last taken back. `before` is the street without that move.
 pub data Stride { before: Street, lane: Int, started: MonotonicTime, is_undo: Bool = false }
 
-pub data Scene { street: Street, stride: Stride? = none }
+fn Stride.age(self, time: Time) -> F64 {
+  if time is :running(now, _) { (now - @started).float_seconds() } else { F64.infinity() }
+}
 
 // The umbrellas, or none once the stride has played out. An undo plays its move backward.
-fn Stride.figures(self, now: MonotonicTime) -> List<Figure>? {
-  time = if @is_undo { undo_time } else { move_time }
-  share = (now - @started).float_seconds() / time.float_seconds()
+fn Stride.figures(self, time: Time) -> List<Figure>? {
+  share = @age(time) / if @is_undo { undo_seconds } else { move_seconds }
   if share >= 1.0 { return none }
   choreography.moving(@before, @lane, if @is_undo { 1.0 - share } else { share })
 }
 
-pub fn Scene.figures(self, now: MonotonicTime) -> List<Figure> {
-  @stride?.figures(now) else choreography.standing(@street)
+pub data Scene { street: Street, stride: Stride? = none }
+
+pub fn Scene.figures(self, time: Time) -> List<Figure> {
+  @stride?.figures(time) else choreography.standing(@street)
+}
+
+// Goes from 0 to 1 after the move that makes the street match.
+pub fn Scene.sunshine(self, time: Time) -> F64 {
+  stride = @stride else return 0.0
+  if @street.matching_color() is none { return 0.0 }
+  choreography.ease((stride.age(time) - move_seconds) / clearing_seconds)
 }
