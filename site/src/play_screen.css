@@ -12,8 +12,13 @@
   -webkit-tap-highlight-color: transparent;
 }
 
-.lane:enabled {
+.lane:not([aria-disabled="true"]) {
   cursor: pointer;
+}
+
+.lane.aimed:not([aria-disabled="true"]) {
+  --sign-color: #d9f7ef;
+  --sign-text: #12272b;
 }
 
 .score {

@@ -9,10 +9,18 @@ import ./rules/street { Lane }
 import ./wording
 
 pub view PlayScreen() {
+  // The lane that's under the pointer, or has the focus.
+  var aimed_lane: Int? = none
+  live scene = Scene {
+    street: playing.game.street,
+    stride: playing.stride,
+    aimed_lane: @aimed_lane,
+  }
+
   <main class="screen">
-    <Avenue scene={Scene { street: playing.game.street, stride: playing.stride }}>
+    <Avenue scene={@scene}>
       for index, lane in playing.game.street.lanes key index {
-        <LaneButton index={index} lane={lane}/>
+        <LaneButton index={index} lane={lane} aimed_lane={edit @aimed_lane}/>
       }
     </Avenue>
     <Toolbar/>
@@ -20,13 +28,22 @@ pub view PlayScreen() {
   </main>
 }
 
-view LaneButton(index: Int, lane: Lane) {
+view LaneButton(index: Int, lane: Lane, edit aimed_lane: Int?) {
+  fn look_away() {
+    if @aimed_lane == index { @aimed_lane = none }
+  }
+
   <button
     class="plain lane"
     aria-label="Advance lane {index + 1}"
     aria-description={wording.lane(lane)}
-    disabled={playing.game.is_won()}
+    aria-disabled={playing.game.is_won()}
+    class.aimed={@aimed_lane == index}
     on.click={playing.advance(index)}
+    on.pointerenter={@aimed_lane = index}
+    on.pointerleave={look_away()}
+    on.focus={@aimed_lane = index}
+    on.blur={look_away()}
   >
     <lane_sign.Number lane={index}/>
     <lane_sign.Arrow heading={lane.heading}/>

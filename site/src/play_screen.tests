@@ -1,5 +1,5 @@
 import test_tabs { css, wait }
-import ./helpers { open_page, painted, score }
+import ./helpers { letter_at, open_page, painted, score }
 
 with test_tabs
 
@@ -35,4 +35,22 @@ test "presses that come faster than the animation all count" {
   tab.click("Undo")
   expect score(tab)[0] == "Moves 2"
   expect painted(tab, 3, 6) == "_b_b_r-_b_b_r-__b__r"
+}
+
+test "pointing at a lane shows the color of each pair that it would make, and makes no move" {
+  tab = open_page("/")
+  tab.hover("Advance lane 3")
+  wait(1s)
+
+  // The blue in the fifth spot would step under the last yellow. The other blue would meet nobody.
+  expect letter_at(tab, 3, 5.04, 2.04) == "r" and letter_at(tab, 3, 2.04, 2.04) == "_"
+
+  tab.hover("Advance lane 2")
+  wait(1s)
+  expect [1.04, 3.04, 5.04].map(x => letter_at(tab, 3, x, 1.04)).join("") == "bbb"
+  expect letter_at(tab, 3, 5.04, 2.04) == "_"
+
+  tab.hover(css("h1"))
+  expect painted(tab, 3, 6) == "r_y_r_-_y_r_y-_b__b_"
+  expect letter_at(tab, 3, 1.04, 1.04) == "_"
 }

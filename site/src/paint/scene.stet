@@ -28,7 +28,16 @@ fn Stride.figures(self, time: Time) -> List<Figure>? {
   choreography.moving(@before, @lane, if @is_undo { 1.0 - share } else { share })
 }
 
-pub data Scene { street: Street, stride: Stride? = none }
+// `aimed_lane` is the one that the player seems about to advance.
+pub data Scene { street: Street, stride: Stride? = none, aimed_lane: Int? = none }
+
+// The lane whose next step to show. That waits until everyone is standing still.
+pub fn Scene.previewed_lane(self, time: Time) -> Int? {
+  lane = try @aimed_lane
+  is_moving = @stride?.figures(time) is not none
+  if is_moving or not @street.has_lane(lane) or @street.matching_color() is not none { return none }
+  lane
+}
 
 pub fn Scene.figures(self, time: Time) -> List<Figure> {
   @stride?.figures(time) else choreography.standing(@street)
