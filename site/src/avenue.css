@@ -18,6 +18,12 @@ canvas {
   height: 100%;
 }
 
+/* The timing matches the painter's sunshine. */
+.sunny {
+  filter: brightness(1.85) saturate(1.15);
+  transition: filter 1.8s ease-in-out 0.9s;
+}
+
 /* The board is the lanes and the arcade at each end. The painter measures it to place the street. */
 #board {
   --cell: min(100cqw / (var(--length) + 2.1), 100cqh / (var(--lanes) + 2.3), 110px);

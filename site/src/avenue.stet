@@ -31,7 +31,7 @@ pub view Avenue(scene: Scene, children: view()) {
   }
 
   <div class="avenue" style.--lanes={scene.street.lanes.size} style.--length={scene.street.length}>
-    <canvas id="scenery" aria-hidden="true"></canvas>
+    <canvas id="scenery" class.sunny={scene.is_clearing()} aria-hidden="true"></canvas>
     <canvas
       id="picture"
       role="img"

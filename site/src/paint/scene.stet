@@ -43,9 +43,13 @@ pub fn Scene.figures(self, time: Time) -> List<Figure> {
   @stride?.figures(time) else choreography.standing(@street)
 }
 
+pub fn Scene.is_clearing(self) -> Bool {
+  @stride is not none and @street.matching_color() is not none
+}
+
 // Goes from 0 to 1 after the move that makes the street match.
 pub fn Scene.sunshine(self, time: Time) -> F64 {
   stride = @stride else return 0.0
-  if @street.matching_color() is none { return 0.0 }
+  if not @is_clearing() { return 0.0 }
   choreography.ease((stride.age(time) - move_seconds) / clearing_seconds)
 }

@@ -73,8 +73,8 @@ pub fn paint_sunshine(pen: Pen, bounds: Bounds, strength: F64) {
     bounds.left + bounds.width,
     bounds.top + bounds.height,
   )
-  sun.add_color_stop(0, "rgb(255 220 160 / 0.42)")
-  sun.add_color_stop(1, "rgb(255 180 140 / 0.12)")
+  sun.add_color_stop(0, "rgb(255 220 160 / 0.24)")
+  sun.add_color_stop(1, "rgb(255 200 150 / 0.02)")
   pen.fill_style = sun
   cover(pen, bounds)
 
