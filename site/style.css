@@ -5,7 +5,14 @@
 :root {
   --font-heading: "Iowan Old Style", "Palatino Linotype", Palatino, Georgia, serif;
   --radius: 10px;
+  --panel: #171f2f;
+  --mint: #7fdcc8;
 }
+
+/* These are the painter's colors too, in paint/umbrella.stet. */
+.is-red { --cloth: #ee4b4f }
+.is-yellow { --cloth: #fcc733 }
+.is-blue { --cloth: #3d8ef5 }
 
 body {
   background: #0d121d;
@@ -24,8 +31,18 @@ body {
 
 h1,
 h2 {
+  font-family: var(--font-heading);
   font-weight: 600;
   letter-spacing: 0;
+}
+
+h3 {
+  margin: 0 0 8px;
+  color: var(--muted-foreground);
+  font-size: 0.75rem;
+  font-weight: 650;
+  letter-spacing: 0.07em;
+  text-transform: uppercase;
 }
 
 /* Each screen has the avenue, a toolbar under it, and a column of notes beside both. */

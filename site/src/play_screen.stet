@@ -2,10 +2,12 @@
 import icons { Icon }
 import ./avenue { Avenue }
 import ./lane_sign
+import ./ledger { Ledger }
 import ./paint/scene { Scene }
 import ./playing
 import ./rules/puzzles
 import ./rules/street { Lane }
+import ./swatch { Recipes }
 import ./wording
 
 pub view PlayScreen() {
@@ -24,7 +26,11 @@ pub view PlayScreen() {
       }
     </Avenue>
     <Toolbar/>
-    <aside><Briefing/></aside>
+    <aside>
+      <Briefing/>
+      <Recipes/>
+      <Ledger street={playing.game.street}/>
+    </aside>
   </main>
 }
 

@@ -1,0 +1,40 @@
+// The count of each color, laid out in threes so that its remainder can be seen.
+import ./rules/color { Color }
+import ./rules/remainders
+import ./rules/street { Street }
+import ./swatch { Swatch }
+
+// The ledger of a street in play, which says only what the remainders do.
+pub view Ledger(street: Street) {
+  <section class="ledger">
+    <h3>"Which color can win?"</h3>
+    <ul>
+      for color in Color.all {
+        is_ruled_out = remainders.rule_out(street, color)
+        <li class="entry" class.possible={not is_ruled_out}>
+          <Tally street={street} color={color}/>
+          <span class="verdict">
+            if is_ruled_out { "Impossible" } else { "Not ruled out" }
+          </span>
+        </li>
+      }
+    </ul>
+    <p>
+      "Only one whose two rivals have the same remainder by three. No move changes whether they do."
+    </p>
+  </section>
+}
+
+view Tally(street: Street, color: Color) {
+  live count = street.count(color)
+  live remainder = remainders.remainder(street, color)
+
+  <Swatch color={color}/>
+  <div class="tally is-{color.name}">
+    <span class="count"><b>"{@count} {color.name}"</b>", remainder {@remainder}"</span>
+    <span class="beads" aria-hidden="true">
+      for group in 0..@count / 3 { <span class="three"><i></i><i></i><i></i></span> }
+      for bead in 0..@remainder { <i class="over"></i> }
+    </span>
+  </div>
+}

@@ -1,0 +1,27 @@
+import test_tabs { css }
+import ./helpers { open_page }
+
+with test_tabs
+
+test "the ledger's counts follow the moves, and its verdicts stay" {
+  tab = open_page("/")
+  expect tab.texts(css(".count"))
+    == ["3 red, remainder 0", "3 yellow, remainder 0", "2 blue, remainder 2"]
+  expect tab.texts(css(".verdict")) == ["Impossible", "Impossible", "Not ruled out"]
+
+  tab.click("Advance lane 3")
+  expect tab.texts(css(".count"))
+    == ["5 red, remainder 2", "2 yellow, remainder 2", "1 blue, remainder 1"]
+  expect tab.texts(css(".verdict")) == ["Impossible", "Impossible", "Not ruled out"]
+  expect tab.count(css(".is-red .three")) == 1 and tab.count(css(".is-red .over")) == 2
+  expect tab.count(css(".is-blue .three")) == 0 and tab.count(css(".is-blue .over")) == 1
+}
+
+test "the key gives the third color for each two" {
+  tab = open_page("/")
+  expect tab.texts(css(".recipes .sr-only")) == [
+    "Red and yellow both turn blue.",
+    "Red and blue both turn yellow.",
+    "Yellow and blue both turn red.",
+  ]
+}
