@@ -1,40 +1,52 @@
 // What the page tests share.
-import test_tabs { BrowserTab, TestColor, css, open_blank_tab, wait }
+import test_tabs { BoundingBox, BrowserTab, TestColor, css, open_blank_tab, wait }
 
 // A few frames a second are enough for a test, and far quicker to paint.
 pub fn open_page(address: Str) -> BrowserTab {
   tab = open_blank_tab()
   tab.visit(address)
-  tab.set_frame_rate(4)
+  tab.set_frame_rate(2)
   tab
+}
+
+// Lanes are numbered from 1 here, as they are on the page.
+pub fn play(tab: BrowserTab, lanes: [Int]) {
+  for lane in lanes { tab.click("Advance lane {lane}") }
 }
 
 pub fn score(tab: BrowserTab) -> List<Text> { tab.texts(css(".score div")) }
 
+pub fn heading(tab: BrowserTab) -> Text { tab.texts(css(".briefing h2")).join("") }
+
 // The letters of the spots as they're painted once any move has played out, as in "r_y-_b_".
 pub fn painted(tab: BrowserTab, lanes: Int, length: Int) -> Text {
   wait(1.5s)
-  rows = List.filled_by(lanes, row => {
+  board = board_on_canvas(tab)
+  var rows = List<Text>()
+  for row in 0..lanes {
     // This is near the tip, and inside each umbrella's pattern.
-    List
-      .filled_by(length, column => letter_at(tab, lanes, F64(column) + 0.6, F64(row) + 0.6))
-      .join("")
-  })
+    y = F64(row) + 0.6
+    rows.push(
+      List.filled_by(length, column => letter_on(tab, board, lanes, F64(column) + 0.6, y)).join("")
+    )
+  }
 
   rows.join("-")
 }
 
 // The color at a point that's given in cells.
 pub fn letter_at(tab: BrowserTab, lanes: Int, x: F64, y: F64) -> Text {
+  letter_on(tab, board_on_canvas(tab), lanes, x, y)
+}
+
+fn board_on_canvas(tab: BrowserTab) -> BoundingBox {
   (canvas, board) = (tab.bounding_box(css("#picture")), tab.bounding_box(css("#board")))
+  BoundingBox { ..board, x: board.x - canvas.x, y: board.y - canvas.y }
+}
+
+fn letter_on(tab: BrowserTab, board: BoundingBox, lanes: Int, x: F64, y: F64) -> Text {
   cell = board.height / F64(lanes)
-  letter(
-    tab.color_at(
-      css("#picture"),
-      board.x - canvas.x + cell * (x + 1.0),
-      board.y - canvas.y + cell * y,
-    )
-  )
+  letter(tab.color_at(css("#picture"), board.x + cell * (x + 1.0), board.y + cell * y))
 }
 
 fn letter(pixel: TestColor) -> Str {

@@ -1,13 +1,15 @@
 // The screen on which a street is played.
 import icons { Icon }
+import ./address
 import ./avenue { Avenue }
 import ./lane_sign
 import ./ledger { Ledger }
 import ./paint/scene { Scene }
 import ./playing
-import ./rules/puzzles
+import ./puzzle_list { PuzzleList }
 import ./rules/street { Lane }
 import ./swatch { Recipes }
+import ./victory { Victory }
 import ./wording
 
 pub view PlayScreen() {
@@ -25,11 +27,18 @@ pub view PlayScreen() {
         <LaneButton index={index} lane={lane} aimed_lane={edit @aimed_lane}/>
       }
     </Avenue>
+    if playing.game.street.matching_color() is some(color) { <Victory color={color}/> }
     <Toolbar/>
     <aside>
+      if address.place is :broken_link {
+        <p class="alert warning" role="alert">
+          "That link doesn't lead to a street, so here's a puzzle."
+        </p>
+      }
       <Briefing/>
       <Recipes/>
       <Ledger street={playing.game.street}/>
+      <PuzzleList/>
     </aside>
   </main>
 }
@@ -62,7 +71,9 @@ view Toolbar() {
   <div class="toolbar">
     <dl class="score">
       <div><dt>"Moves"</dt><dd>"{playing.game.moves.size}"</dd></div>
-      <div><dt>"Par"</dt><dd>"{puzzles.all[0].par}"</dd></div>
+      if playing.level.as_puzzle() is some(puzzle) {
+        <div><dt>"Par"</dt><dd>"{puzzle.par}"</dd></div>
+      }
     </dl>
     <div class="row">
       <button disabled={@is_at_start} on.click={playing.undo()}>
@@ -77,7 +88,14 @@ view Toolbar() {
 
 view Briefing() {
   <section class="briefing">
-    <h2>{puzzles.all[0].name}</h2>
-    <p>{puzzles.all[0].note}</p>
+    if playing.level.as_puzzle() is some(puzzle) {
+      <h2>{puzzle.name}</h2>
+      <p>{puzzle.note}</p>
+    } else {
+      <h2>"A Side Street"</h2>
+      <p>
+        "This one was laid out by hand, so it may have no answer. Press a lane to walk it one step, and try to make every umbrella match."
+      </p>
+    }
   </section>
 }

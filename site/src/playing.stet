@@ -1,12 +1,30 @@
 // The game that's being played.
+import ./address
 import ./paint/scene { Stride }
 import ./rules/game { Game }
-import ./rules/puzzles
+import ./rules/level { Level }
 
-pub var game = Game(puzzles.all[0].street)
+pub var level = addressed_level()
+pub var game = Game(@level.street())
 
 // A move counts at once, and the picture catches up. So no press is lost to an animation.
 pub var stride: Stride? = none
+
+fn addressed_level() -> Level {
+  if address.place is :playing(named) { named } else { :puzzle(0) }
+}
+
+task follow_address {
+  restart on address.place
+
+  named = addressed_level()
+  if named != @level { open(named) }
+}
+
+fn open(chosen: Level) {
+  @level = chosen
+  start_over()
+}
 
 pub fn advance(lane: Int) {
   before = copy @game.street
@@ -20,6 +38,6 @@ pub fn undo() {
 }
 
 pub fn start_over() {
-  @game = Game(@game.start)
+  @game = Game(@level.street())
   @stride = none
 }
