@@ -6,6 +6,7 @@ import ./lane_sign
 import ./ledger { Ledger }
 import ./paint/scene { Scene }
 import ./playing
+import ./progress
 import ./puzzle_list { PuzzleList }
 import ./rules/street { Lane }
 import ./swatch { Recipes }
@@ -73,6 +74,7 @@ view Toolbar() {
       <div><dt>"Moves"</dt><dd>"{playing.game.moves.size}"</dd></div>
       if playing.level.as_puzzle() is some(puzzle) {
         <div><dt>"Par"</dt><dd>"{puzzle.par}"</dd></div>
+        if progress.best(puzzle) is some(best) { <div><dt>"Best"</dt><dd>"{best}"</dd></div> }
       }
     </dl>
     <div class="row">

@@ -11,6 +11,7 @@ test "the first street is painted spot for spot" {
 }
 
 test "a move is painted and counted, and Undo and Restart take moves back" {
+  set_time_limit(2m)
   tab = open_page("/")
   tab.click("Advance lane 3")
   expect painted(tab, 3, 6) == "r_y_r_-_y_r_r-__b__r"

@@ -1,8 +1,12 @@
 // The game that's being played.
 import ./address
 import ./paint/scene { Stride }
+import ./progress
 import ./rules/game { Game }
 import ./rules/level { Level }
+
+// This is chosen once, so that the page doesn't move on by itself when the puzzle is solved.
+var first_puzzle = progress.first_unsolved()
 
 pub var level = addressed_level()
 pub var game = Game(@level.street())
@@ -11,7 +15,7 @@ pub var game = Game(@level.street())
 pub var stride: Stride? = none
 
 fn addressed_level() -> Level {
-  if address.place is :playing(named) { named } else { :puzzle(0) }
+  if address.place is :playing(named) { named } else { :puzzle(@first_puzzle) }
 }
 
 task follow_address {
@@ -30,6 +34,9 @@ pub fn advance(lane: Int) {
   before = copy @game.street
   if not @game.advance(lane) { return }
   @stride = Stride { before, lane, started: Clock.monotonic() }
+  if @game.is_won() and @level.as_puzzle() is some(puzzle) {
+    progress.record(puzzle, @game.moves.size)
+  }
 }
 
 pub fn undo() {

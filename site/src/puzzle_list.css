@@ -35,6 +35,17 @@ a:hover {
   background: #222d43;
 }
 
+a :global(svg) {
+  width: 13px;
+  height: 13px;
+  color: var(--mint);
+}
+
+a.at-par :global(svg) {
+  color: #ffd98a;
+  fill: currentColor;
+}
+
 a[aria-current] {
   border-color: var(--mint);
   color: var(--foreground);

@@ -1,24 +1,37 @@
-// A link to each puzzle.
+// A link to each puzzle, marked with how well it has been solved.
+import icons { Icon }
 import ./playing
+import ./progress
 import ./rules/level { Level }
-import ./rules/puzzles
+import ./rules/puzzles { Puzzle }
 
 pub view PuzzleList() {
   <nav aria-label="Puzzles">
     <h3>"Puzzles"</h3>
     <ol>
       for index, puzzle in puzzles.all key index {
-        level = Level.puzzle(index)
-        <li>
-          <a
-            href={level.address()}
-            aria-label="Puzzle {index + 1}: {puzzle.name}"
-            aria-current={if playing.level == level { "page" }}
-          >
-            "{index + 1}"
-          </a>
-        </li>
+        <li><PuzzleLink index={index} puzzle={puzzle}/></li>
       }
     </ol>
   </nav>
+}
+
+view PuzzleLink(index: Int, puzzle: Puzzle) {
+  live level = Level.puzzle(index)
+  live is_solved = progress.best(puzzle) is not none
+  live is_at_par = progress.best(puzzle) == puzzle.par
+  live standing = if @is_at_par { ", solved at par" } else if @is_solved { ", solved" } else { "" }
+
+  <a
+    href={@level.address()}
+    class.solved={@is_solved}
+    class.at-par={@is_at_par}
+    aria-label="Puzzle {index + 1}: {puzzle.name}{@standing}"
+    aria-current={if playing.level == @level { "page" }}
+  >
+    "{index + 1}"
+    if @is_solved {
+      <Icon name={if @is_at_par { icons.star } else { icons.check }}/>
+    }
+  </a>
 }
