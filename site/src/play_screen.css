@@ -21,6 +21,28 @@
   --sign-text: #12272b;
 }
 
+.lane.hinted {
+  --sign-color: #ffd98a;
+  --sign-text: #12272b;
+}
+
+.hint-place {
+  z-index: 1;
+  grid-area: avenue;
+  place-self: end center;
+  pointer-events: none;
+}
+
+.hint {
+  margin: 14px;
+  padding: 9px 18px;
+  border: 1px solid rgb(255 220 160 / 0.35);
+  border-radius: 16px;
+  background: rgb(13 18 29 / 0.93);
+  color: #ffe6b3;
+  text-align: center;
+}
+
 .score {
   display: flex;
   gap: 26px;

@@ -2,6 +2,7 @@
 import icons { Icon }
 import ./address
 import ./avenue { Avenue }
+import ./hints
 import ./lane_sign
 import ./ledger { Ledger }
 import ./paint/scene { Scene }
@@ -19,7 +20,7 @@ pub view PlayScreen() {
   live scene = Scene {
     street: playing.game.street,
     stride: playing.stride,
-    aimed_lane: @aimed_lane,
+    aimed_lane: @aimed_lane else hints.hinted_lane,
   }
 
   <main class="screen">
@@ -29,6 +30,7 @@ pub view PlayScreen() {
       }
     </Avenue>
     if playing.game.street.matching_color() is some(color) { <Victory color={color}/> }
+    <Hint/>
     <Toolbar/>
     <aside>
       if address.place is :broken_link {
@@ -54,6 +56,7 @@ view LaneButton(index: Int, lane: Lane, edit aimed_lane: Int?) {
     aria-label="Advance lane {index + 1}"
     aria-description={wording.lane(lane)}
     aria-disabled={playing.game.is_won()}
+    class.hinted={hints.hinted_lane == index}
     class.aimed={@aimed_lane == index}
     on.click={playing.advance(index)}
     on.pointerenter={@aimed_lane = index}
@@ -64,6 +67,16 @@ view LaneButton(index: Int, lane: Lane, edit aimed_lane: Int?) {
     <lane_sign.Number lane={index}/>
     <lane_sign.Arrow heading={lane.heading}/>
   </button>
+}
+
+view Hint() {
+  <div class="hint-place" role="status">
+    if hints.is_asked {
+      <p class="hint">
+        if hints.hint is some(advice) { {wording.hint(advice)} } else { "Looking for a way…" }
+      </p>
+    }
+  </div>
 }
 
 view Toolbar() {
@@ -83,6 +96,9 @@ view Toolbar() {
       </button>
       <button disabled={@is_at_start} on.click={playing.start_over()}>
         <Icon name={icons.rotate_ccw}/>"Restart"
+      </button>
+      <button disabled={playing.game.is_won()} on.click={hints.ask()}>
+        <Icon name={icons.lightbulb}/>"Hint"
       </button>
     </div>
   </div>

@@ -1,0 +1,57 @@
+import test_tabs { BrowserTab, becomes_true, css }
+import ./helpers { open_page, play }
+
+with test_tabs
+
+fn ask_for_hint(tab: BrowserTab) -> Text {
+  tab.click("Hint")
+  expect becomes_true(30s, () => not tab.is_visible("Looking for a way…"))
+  tab.texts(css(".hint")).join("")
+}
+
+test "following the hints wins at par, and each goes once its move is made" {
+  tab = open_page("/?puzzle=4")
+  expect ask_for_hint(tab) == "Advance lane 1. That leads to all yellow in 3 moves."
+  play(tab, [1])
+  expect not tab.is_visible(css(".hint"))
+  expect ask_for_hint(tab) == "Advance lane 2. That leads to all yellow in 2 moves."
+  play(tab, [2])
+  expect ask_for_hint(tab) == "Advance lane 3. That leads to all yellow in 1 move."
+  expect tab.name_of(css(".hinted")) == "Advance lane 3"
+  play(tab, [3])
+  expect tab.is_visible("That's the fewest possible.") and tab.is_disabled("Hint")
+}
+
+test "a hint aims for the nearest of several colors" {
+  tab = open_page("/?puzzle=6")
+  expect ask_for_hint(tab).ends_with("all red in 4 moves.")
+}
+
+test "a hint doesn't come back with Undo, or follow the player to another puzzle" {
+  tab = open_page("/?puzzle=4")
+  _ = ask_for_hint(tab)
+  play(tab, [2])
+  tab.click("Undo")
+  expect not tab.is_visible(css(".hint"))
+
+  tab.click("Puzzle 12: Rush Hour")
+  tab.click("Hint")
+  tab.click("Puzzle 2: Mind the Gap")
+  expect not tab.is_visible(css(".hint"))
+  expect ask_for_hint(tab) == "Advance lane 2. That leads to all yellow in 2 moves."
+}
+
+test "a hint says impossible only when the remainders do" {
+  tab = open_page("/?street=Err_-E__b")
+  expect ask_for_hint(tab) == "The remainders prove that every color is impossible here."
+  tab.visit("/?street=Er__-E___-E_y_")
+  expect ask_for_hint(tab)
+    == "The search tried every arrangement that follows from here, and found no route."
+}
+
+test "a hint owns up when the search is undecided" {
+  set_time_limit(2m)
+  tab = open_page("/?street=Wyrby__b-E_bby_yb-Wrybrr_r")
+  expect ask_for_hint(tab)
+    == "Undecided. The search gave up before it found a route, but there may be one."
+}
