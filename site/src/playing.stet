@@ -1,9 +1,11 @@
 // The game that's being played.
+import router
 import ./address
 import ./paint/scene { Stride }
 import ./progress
 import ./rules/game { Game }
 import ./rules/level { Level }
+import ./rules/street { Street }
 
 // This is chosen once, so that the page doesn't move on by itself when the puzzle is solved.
 var first_puzzle = progress.first_unsolved()
@@ -21,6 +23,7 @@ fn addressed_level() -> Level {
 task follow_address {
   restart on address.place
 
+  if address.is_in_workshop { return }
   named = addressed_level()
   if named != @level { open(named) }
 }
@@ -28,6 +31,11 @@ task follow_address {
 fn open(chosen: Level) {
   @level = chosen
   start_over()
+}
+
+pub fn try_out(street: Street) {
+  open(:custom(street))
+  router.push(@level.address())
 }
 
 pub fn advance(lane: Int) {

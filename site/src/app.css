@@ -1,0 +1,32 @@
+header {
+  display: flex;
+  flex-wrap: wrap;
+  align-items: center;
+  gap: 8px 28px;
+}
+
+h1 {
+  margin: 0;
+  font-size: 1.55rem;
+}
+
+nav {
+  display: flex;
+  gap: 2px;
+  padding: 3px;
+  border-radius: 999px;
+  background: var(--panel);
+}
+
+nav a {
+  padding: 6px 16px;
+  border-radius: 999px;
+  color: #c3cddd;
+  font-weight: 600;
+  text-decoration: none;
+}
+
+nav a[aria-current] {
+  background: #2b3953;
+  color: var(--foreground);
+}

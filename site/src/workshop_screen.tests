@@ -1,0 +1,71 @@
+import test_tabs { BrowserTab, css }
+import ./helpers { heading, open_page, painted, play, score }
+
+with test_tabs
+
+const workshop = "/?workshop=open"
+
+// The draft's code, as Play puts it in the address.
+fn draft(tab: BrowserTab) -> Text {
+  tab.click("Play this street")
+  code = tab.address().replace("/?street=", "")
+  tab.back()
+  code
+}
+
+test "a street can be laid out, and then played" {
+  set_time_limit(2m)
+  tab = open_page("/")
+  tab.click("Lay out a street")
+  for control in ["Clear", "Fewer lanes", "Fewer spots"] { tab.click(control) }
+  expect tab.texts(css("output")) == ["2 lanes", "4 spots"] and tab.is_disabled("Fewer lanes")
+  tab.click("Lane 1, spot 1")
+  expect tab.is_disabled("Play this street")
+  for control in ["Blue", "Lane 2, spot 4", "Turn lane 2 about"] { tab.click(control) }
+  expect painted(tab, 2, 4) == "r___-___b"
+
+  tab.click("Play this street")
+  expect tab.address() == "/?street=Er___-E___b" and heading(tab) == "A Side Street"
+  play(tab, [2])
+  expect tab.is_visible("All yellow in 1 move")
+
+  // Playing it again starts afresh, and playing hasn't changed the draft.
+  tab.click("Lay out a street")
+  tab.click("Play this street")
+  expect tab.address() == "/?street=Er___-E___b" and score(tab) == ["Moves 0"]
+}
+
+test "a spot is repainted by another color, and cleared by its own or by Gap" {
+  tab = open_page(workshop)
+  for control in ["Lane 1, spot 2", "Lane 1, spot 4", "Gap", "Lane 3, spot 2"] {
+    tab.click(control)
+  }
+
+  expect draft(tab) == "E_r___-Wr_y__-E___b_"
+}
+
+test "Undo brings back what Clear, Shuffle and a smaller size took" {
+  tab = open_page(workshop)
+  for control in ["Fewer spots", "Fewer spots", "Shuffle", "Clear", "Clear"] { tab.click(control) }
+  for _ in 0..4 { tab.click("Undo") }
+  expect tab.is_disabled("Undo")
+  expect draft(tab) == "E_b_r_-Wr_y__-E_y_b_"
+}
+
+test "the draft outlasts a reload, and Undo leaves another tab's work alone" {
+  tab = open_page(workshop)
+  tab.click("More lanes")
+  tab.reload()
+  tab.click("More spots")
+  open_page(workshop).click("Lane 4, spot 6")
+  expect tab.is_disabled("Undo")
+  expect draft(tab) == "E_b_r__-Wr_y___-E_y_b__-W_____r"
+}
+
+test "a game in progress waits while a street is laid out" {
+  tab = open_page("/?puzzle=5")
+  play(tab, [2, 3])
+  tab.click("Lay out a street")
+  tab.click("Play")
+  expect heading(tab) == "Caught Between" and score(tab)[0] == "Moves 2"
+}
