@@ -28,6 +28,12 @@
   border-color: rgb(111 208 189 / 0.55);
 }
 
+.ledger .reason {
+  grid-column: 2 / -1;
+  min-height: 2lh;
+  margin-top: 4px;
+}
+
 .count {
   color: var(--muted-foreground);
   font-variant-numeric: tabular-nums;

@@ -1,8 +1,11 @@
 // The count of each color, laid out in threes so that its remainder can be seen.
+import ./examination
 import ./rules/color { Color }
+import ./rules/inquiry { Finding }
 import ./rules/remainders
 import ./rules/street { Street }
 import ./swatch { Swatch }
+import ./wording
 
 // The ledger of a street in play, which says only what the remainders do.
 pub view Ledger(street: Street) {
@@ -23,6 +26,33 @@ pub view Ledger(street: Street) {
       "Only one whose two rivals have the same remainder by three. No move changes whether they do."
     </p>
   </section>
+}
+
+// The ledger of a street that's being laid out, which adds what the search has found.
+pub view Findings(street: Street) {
+  <section class="ledger">
+    <h3>"Which color can win?"</h3>
+    <ul>
+      for color in Color.all {
+        <Entry street={street} color={color} finding={examination.finding(color)}/>
+      }
+    </ul>
+  </section>
+}
+
+view Entry(street: Street, color: Color, finding: Finding?) {
+  live route = finding?.route()
+
+  <li class="entry" class.possible={@route is not none} aria-busy={finding is none}>
+    <Tally street={street} color={color}/>
+    if finding is some(found) {
+      <span class="verdict">{wording.verdict(found)}</span>
+      <p class="reason">{wording.reason(found, street, color)}</p>
+    } else {
+      <span class="verdict">"Searching…"</span>
+      <p class="reason">"Trying the shortest routes first."</p>
+    }
+  </li>
 }
 
 view Tally(street: Street, color: Color) {

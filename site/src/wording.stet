@@ -1,7 +1,9 @@
 // The sentences in which the page describes a street.
 import ./rules/advice { Advice }
 import ./rules/color { Color }
-import ./rules/street { Heading, Lane }
+import ./rules/inquiry { Finding }
+import ./rules/remainders { remainder }
+import ./rules/street { Heading, Lane, Street }
 
 pub fn moves(count: Int) -> Text { count.with_noun("move", "moves") }
 
@@ -26,4 +28,34 @@ pub fn hint(advice: Advice) -> Text {
     :ran_out => "The search tried every arrangement that follows from here, and found no route."
     :undecided => "Undecided. The search gave up before it found a route, but there may be one."
   }
+}
+
+pub fn verdict(finding: Finding) -> Text {
+  match finding {
+    :impossible => "Impossible"
+    :shortest(route) | :reachable(route, _) => moves(route.size)
+    :ran_out(_) => "No route found"
+    :undecided(_) => "Undecided"
+  }
+}
+
+// The grounds for a verdict.
+pub fn reason(finding: Finding, street: Street, color: Color) -> Text {
+  match finding {
+    :impossible => {
+      (one, other) = color.others()
+      "{one.title} leaves {remainder(street, one)} and {other.name} leaves {remainder(street, other)}, so they can never both run out."
+    }
+    :shortest(route) if route.is_empty() => "The street is all {color.name} already."
+    :shortest(route) => "{lanes(route)} No route is shorter."
+    :reachable(route, fewest) =>
+      "{lanes(route)} The shortest route is undecided, but takes at least {moves(fewest)}."
+    :ran_out(seen) => "The remainders allow it, but the search tried every arrangement that follows from this one ({seen.with_commas()} in all)."
+    :undecided(fewest) => "The remainders allow it, but the search gave up. If there's a route, it takes at least {moves(fewest)}."
+  }
+}
+
+fn lanes(route: [Int]) -> Text {
+  numbers = route.map(index => "{index + 1}").join(", ")
+  "Advance {numbers}."
 }

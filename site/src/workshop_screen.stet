@@ -3,7 +3,7 @@ import icons { Icon }
 import ./avenue { Avenue }
 import ./drafting
 import ./lane_sign
-import ./ledger { Ledger }
+import ./ledger { Findings }
 import ./paint/scene { Scene }
 import ./playing
 import ./rules/color { Color }
@@ -26,7 +26,7 @@ pub view WorkshopScreen() {
         </p>
       </section>
       <Sizes/>
-      <Ledger street={drafting.draft}/>
+      <Findings street={drafting.draft}/>
       <Actions/>
     </aside>
   </main>

@@ -1,0 +1,74 @@
+import test_tabs { BrowserTab, becomes_true, css, open_blank_tab }
+
+with test_tabs
+
+fn open_draft(code: Str) -> BrowserTab {
+  tab = open_blank_tab()
+  tab.store(:local, "draft", "\"{code}\"")
+  tab.visit("/?workshop=open")
+  tab.set_frame_rate(2)
+  tab
+}
+
+fn verdicts(tab: BrowserTab) -> List<Text> {
+  expect becomes_true(30s, () => not tab.is_visible("Searching…"))
+  tab.texts(css(".verdict"))
+}
+
+fn reasons(tab: BrowserTab) -> List<Text> { tab.texts(css(".reason")) }
+
+test "each color gets its own shortest route" {
+  expect verdicts(open_draft("Wyy___-E_brr_-E_b___")) == ["4 moves", "7 moves", "5 moves"]
+}
+
+test "a verdict gives its grounds, and follows each edit" {
+  tab = open_draft("Eyyr_-E__b_")
+  expect verdicts(tab) == ["Impossible", "2 moves", "Impossible"]
+  expect reasons(tab) == [
+    "Yellow leaves 2 and blue leaves 1, so they can never both run out.",
+    "Advance 2, 1. No route is shorter.",
+    "Red leaves 1 and yellow leaves 2, so they can never both run out.",
+  ]
+
+  // That makes two red, one yellow and one blue.
+  tab.click("Lane 1, spot 1")
+  expect verdicts(tab) == ["1 move", "Impossible", "Impossible"]
+  expect reasons(tab)[0] == "Advance 1. No route is shorter."
+}
+
+test "a search that runs out doesn't call the color impossible" {
+  tab = open_draft("Er__-E___-E_y_")
+  expect verdicts(tab) == ["Impossible", "Impossible", "No route found"]
+  expect reasons(tab)[2]
+    == "The remainders allow it, but the search tried every arrangement that follows from this one (9 in all)."
+}
+
+test "a search that gives up says that it's undecided" {
+  set_time_limit(2m)
+  tab = open_draft("Wyrby__b-E_bby_yb-Wrybrr_r")
+  expect tab.texts(css(".verdict")) == ["Impossible", "Impossible", "Searching…"]
+  expect verdicts(tab) == ["Impossible", "Impossible", "Undecided"]
+  expect reasons(tab)[2]
+    == "The remainders allow it, but the search gave up. If there's a route, it takes at least 10 moves."
+}
+
+test "a route that may not be the shortest isn't called that" {
+  set_time_limit(2m)
+  tab = open_draft("Wb__bb_r-W___rrr_-E_yyyby_")
+  _ = verdicts(tab)
+  expect reasons(tab)
+    .any(it => it.ends_with("The shortest route is undecided, but takes at least 10 moves."))
+}
+
+test "an edit drops the search that was under way" {
+  tab = open_draft("Wyrby__b-E_bby_yb-Wrybrr_r")
+  expect tab.is_visible("Searching…")
+  tab.click("Clear")
+  tab.click("Lane 1, spot 1")
+  expect verdicts(tab) == ["0 moves", "Impossible", "Impossible"]
+  expect reasons(tab)[0] == "The street is all red already."
+}
+
+test "a saved draft that isn't a street gives way to the sample" {
+  expect verdicts(open_draft("Eryb")) == ["5 moves", "5 moves", "7 moves"]
+}
