@@ -74,6 +74,10 @@ h3 {
   font-size: 1.7rem;
 }
 
+.briefing .link {
+  margin-top: 6px;
+}
+
 .briefing p {
   margin: 0;
   color: #c3cddd;

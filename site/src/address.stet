@@ -4,6 +4,8 @@ import ./rules/level { Level }
 
 pub type Place = front_door | playing(Level) | workshop | broken_link
 
+pub const workshop: Href = "?workshop=open"
+
 pub live place = read_place()
 pub live is_in_workshop = @place is :workshop
 

@@ -1,4 +1,5 @@
 // The page's frame: its header, and whichever screen the address names.
+import widgets/toasts
 import ./address
 import ./play_screen { PlayScreen }
 import ./playing
@@ -11,6 +12,7 @@ view Page() {
       <Screens/>
     </header>
     if address.is_in_workshop { <WorkshopScreen/> } else { <PlayScreen/> }
+    <toasts.ToastList/>
   </div>
 }
 
@@ -19,7 +21,7 @@ view Screens() {
     <a href={playing.level.address()} aria-current={if not address.is_in_workshop { "page" }}>
       "Play"
     </a>
-    <a href="?workshop=open" aria-current={if address.is_in_workshop { "page" }}>
+    <a href={address.workshop} aria-current={if address.is_in_workshop { "page" }}>
       "Lay out a street"
     </a>
   </nav>

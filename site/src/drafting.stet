@@ -1,6 +1,8 @@
 // The street that's being laid out, which the browser keeps.
+import router
 import storage
 import extra/undo
+import ./address
 import ./rules/color { Color }
 import ./rules/layout
 import ./rules/notation
@@ -32,6 +34,12 @@ pub fn resize(lane_count: Int, length: Int) {
 pub fn clear() { revise(layout.emptied(@draft)) }
 
 pub fn shuffle() { revise(layout.shuffled(@draft, u32(Random.below(1 << 30)))) }
+
+// Takes a street to the workshop. Undo brings back the draft that it replaces.
+pub fn adopt(street: Street) {
+  revise(street)
+  router.push(address.workshop)
+}
 
 fn revise(next: Street) {
   if next == @draft { return }

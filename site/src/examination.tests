@@ -1,4 +1,5 @@
-import test_tabs { BrowserTab, becomes_true, css, open_blank_tab }
+import test_tabs { BrowserTab, becomes_true, css, open_blank_tab, wait }
+import ./helpers { score }
 
 with test_tabs
 
@@ -71,4 +72,32 @@ test "an edit drops the search that was under way" {
 
 test "a saved draft that isn't a street gives way to the sample" {
   expect verdicts(open_draft("Eryb")) == ["5 moves", "5 moves", "7 moves"]
+}
+
+test "Watch plays the route to the color that it stands beside" {
+  tab = open_draft("Wyy___-E_brr_-E_b___")
+  _ = verdicts(tab)
+  tab.click("Watch the route to blue")
+  expect tab.is_visible("Playing the route. Press a lane to take over.")
+  wait(8s)
+  expect tab.is_visible("All blue in 5 moves") and not tab.is_visible(css(".hint"))
+}
+
+test "anything that the player does stops a route that's being watched" {
+  set_time_limit(2m)
+  tab = open_draft("Wyy___-E_brr_-E_b___")
+  _ = verdicts(tab)
+  tab.click("Watch the route to yellow")
+  wait(3s)
+  (controls, moves): (List<Text>, Int) = match each(0..5) {
+    0 => (["Advance lane 3"], 3)
+    1 => (["Undo"], 1)
+    2 => (["Restart"], 0)
+    3 => (["Puzzle 7: Sunshower"], 0)
+    else => (["Lay out a street", "Play"], 2)
+  }
+
+  for control in controls { tab.click(control) }
+  wait(3s)
+  expect score(tab)[0] == "Moves {moves}"
 }

@@ -34,6 +34,15 @@
   margin-top: 4px;
 }
 
+.ledger .reason:has(+ .watch) {
+  grid-column: 2;
+}
+
+.watch {
+  align-self: start;
+  margin-top: 4px;
+}
+
 .count {
   color: var(--muted-foreground);
   font-variant-numeric: tabular-nums;
@@ -73,6 +82,7 @@
 }
 
 .verdict {
+  justify-self: end;
   color: var(--muted-foreground);
   font-size: 0.82rem;
   font-weight: 600;

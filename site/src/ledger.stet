@@ -1,5 +1,7 @@
 // The count of each color, laid out in threes so that its remainder can be seen.
+import icons { Icon }
 import ./examination
+import ./playing
 import ./rules/color { Color }
 import ./rules/inquiry { Finding }
 import ./rules/remainders
@@ -48,6 +50,15 @@ view Entry(street: Street, color: Color, finding: Finding?) {
     if finding is some(found) {
       <span class="verdict">{wording.verdict(found)}</span>
       <p class="reason">{wording.reason(found, street, color)}</p>
+      if @route is some(route) and not route.is_empty() {
+        <button
+          class="small watch"
+          aria-label="Watch the route to {color.name}"
+          on.click={playing.watch(street, route)}
+        >
+          <Icon name={icons.eye}/>"Watch"
+        </button>
+      }
     } else {
       <span class="verdict">"Searching…"</span>
       <p class="reason">"Trying the shortest routes first."</p>

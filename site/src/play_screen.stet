@@ -2,6 +2,7 @@
 import icons { Icon }
 import ./address
 import ./avenue { Avenue }
+import ./drafting
 import ./hints
 import ./lane_sign
 import ./ledger { Ledger }
@@ -75,6 +76,8 @@ view Hint() {
       <p class="hint">
         if hints.hint is some(advice) { {wording.hint(advice)} } else { "Looking for a way…" }
       </p>
+    } else if playing.is_watching {
+      <p class="hint">"Playing the route. Press a lane to take over."</p>
     }
   </div>
 }
@@ -114,6 +117,9 @@ view Briefing() {
       <p>
         "This one was laid out by hand, so it may have no answer. Press a lane to walk it one step, and try to make every umbrella match."
       </p>
+      <button class="link" on.click={drafting.adopt(playing.game.start)}>
+        "Examine or change it"
+      </button>
     }
   </section>
 }

@@ -7,6 +7,8 @@ import ./rules/game { Game }
 import ./rules/level { Level }
 import ./rules/street { Street }
 
+const watched_move_time = 1.3s
+
 // This is chosen once, so that the page doesn't move on by itself when the puzzle is solved.
 var first_puzzle = progress.first_unsolved()
 
@@ -23,7 +25,11 @@ fn addressed_level() -> Level {
 task follow_address {
   restart on address.place
 
-  if address.is_in_workshop { return }
+  if address.is_in_workshop {
+    play_out.stop()
+    return
+  }
+
   named = addressed_level()
   if named != @level { open(named) }
 }
@@ -38,7 +44,29 @@ pub fn try_out(street: Street) {
   router.push(@level.address())
 }
 
+// Opens a street, and plays a route in it until the player takes over.
+pub fn watch(street: Street, route: [Int]) {
+  try_out(street)
+  play_out(route)
+}
+
+pub live is_watching = play_out.running
+
+action play_out(route: List<Int>) {
+  restart if running
+
+  for lane in route {
+    await sleep(watched_move_time)
+    make_move(lane)
+  }
+}
+
 pub fn advance(lane: Int) {
+  play_out.stop()
+  make_move(lane)
+}
+
+fn make_move(lane: Int) {
   before = copy @game.street
   if not @game.advance(lane) { return }
   @stride = Stride { before, lane, started: Clock.monotonic() }
@@ -48,11 +76,13 @@ pub fn advance(lane: Int) {
 }
 
 pub fn undo() {
+  play_out.stop()
   lane = @game.undo() else return
   @stride = Stride { before: @game.street, lane, started: Clock.monotonic(), is_undo: true }
 }
 
 pub fn start_over() {
+  play_out.stop()
   @game = Game(@level.street())
   @stride = none
 }

@@ -1,5 +1,7 @@
 // The screen on which a street is laid out and examined.
+import browser
 import icons { Icon }
+import widgets/toasts
 import ./avenue { Avenue }
 import ./drafting
 import ./lane_sign
@@ -8,6 +10,7 @@ import ./paint/scene { Scene }
 import ./playing
 import ./rules/color { Color }
 import ./rules/layout
+import ./rules/level { Level }
 import ./rules/street { Lane, max_lanes, max_length, min_lanes, min_length }
 import ./swatch { Swatch }
 import ./wording
@@ -122,6 +125,18 @@ view Stepper(noun: Str, count: Int, least: Int, most: Int, on.change: Int) {
   </div>
 }
 
+fn copy_link() {
+  link = "{window.origin}{window.location.pathname}{Level.custom(drafting.draft).address()}"
+  if await Clipboard.write(link) {
+    toasts.show("Copied a link to your street.", kind: :success)
+  } else {
+    toasts.show(
+      "This browser wouldn't copy it. Play the street, and share that page's address.",
+      kind: :error,
+    )
+  }
+}
+
 view Actions() {
   live is_playable = layout.is_playable(drafting.draft)
 
@@ -131,6 +146,9 @@ view Actions() {
     }
     <button class="primary" disabled={not @is_playable} on.click={playing.try_out(drafting.draft)}>
       <Icon name={icons.play}/>"Play this street"
+    </button>
+    <button disabled={not @is_playable} on.click={await copy_link()}>
+      <Icon name={icons.link}/>"Copy link"
     </button>
   </div>
 }

@@ -69,3 +69,19 @@ test "a game in progress waits while a street is laid out" {
   tab.click("Play")
   expect heading(tab) == "Caught Between" and score(tab)[0] == "Moves 2"
 }
+
+test "a friend can play a copied link, and take the street to their own workshop" {
+  tab = open_page(workshop)
+  tab.click("Turn lane 1 about")
+  tab.click("Copy link")
+  expect tab.is_visible("Copied a link to your street.")
+  link = tab.copied() else ""
+  expect link.starts_with("http") and link.ends_with("/?street=W_b_r_-Wr_y__-E_y_b_")
+
+  tab.visit("/?street=Er__-W_b_")
+  play(tab, [1])
+  tab.click("Examine or change it")
+  expect draft(tab) == "Er__-W_b_"
+  tab.click("Undo")
+  expect draft(tab) == "W_b_r_-Wr_y__-E_y_b_"
+}
