@@ -29,6 +29,14 @@ body {
   background: none;
 }
 
+button:not(.plain, .primary, .ghost, .link) {
+  background: #232e44;
+}
+
+button:not(.plain, .primary, .ghost, .link):enabled:hover {
+  background: #2f3d59;
+}
+
 h1,
 h2 {
   font-family: var(--font-heading);

@@ -25,7 +25,7 @@ pub view Ledger(street: Street) {
       }
     </ul>
     <p>
-      "Only one whose two rivals have the same remainder by three. No move changes whether they do."
+      "A color can win only if the other two counts have the same remainder by three. No move changes whether they do."
     </p>
   </section>
 }

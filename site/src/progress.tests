@@ -16,7 +16,7 @@ test "the best result is kept, and a worse one doesn't replace it" {
   tab.reload()
   expect score(tab) == ["Moves 0", "Par 4", "Best 4"]
   expect tab.is_visible("Puzzle 6: Any Color You Like, solved at par")
-  expect tab.count(css("ol .solved")) == 1
+  expect tab.count(css(".solved")) == 1
 }
 
 test "the page opens at the first unsolved puzzle, but stays put when that's solved" {
@@ -32,5 +32,5 @@ test "two tabs keep each other's results" {
   play(one, [1])
   play(other, [2, 1])
   one.reload()
-  expect one.texts(css("ol .solved")) == ["1", "2"]
+  expect one.texts(css(".solved")) == ["1", "2"]
 }

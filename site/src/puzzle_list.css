@@ -3,9 +3,9 @@ nav {
   margin-top: auto;
 }
 
-ol {
+ul {
   display: grid;
-  grid-template-columns: repeat(6, 1fr);
+  grid-template-columns: repeat(4, 1fr);
   gap: 6px;
   margin: 0;
   padding: 0;
@@ -19,9 +19,9 @@ li {
 a {
   display: flex;
   align-items: center;
-  justify-content: center;
-  gap: 3px;
-  height: 40px;
+  gap: 2px;
+  height: 56px;
+  padding: 0 6px 0 4px;
   border: 1px solid transparent;
   border-radius: 10px;
   outline-offset: -2px;
@@ -35,13 +35,31 @@ a:hover {
   background: #222d43;
 }
 
-a :global(svg) {
+.number {
+  display: grid;
+  justify-items: center;
+  flex: none;
+  width: 22px;
+}
+
+.thumbnail {
+  flex: 1;
+  min-width: 0;
+  height: 40px;
+  opacity: 0.7;
+}
+
+a:is(:hover, [aria-current]) .thumbnail {
+  opacity: 1;
+}
+
+.number :global(svg) {
   width: 13px;
   height: 13px;
   color: var(--mint);
 }
 
-a.at-par :global(svg) {
+.at-par .number :global(svg) {
   color: #ffd98a;
   fill: currentColor;
 }

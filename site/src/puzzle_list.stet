@@ -4,15 +4,16 @@ import ./playing
 import ./progress
 import ./rules/level { Level }
 import ./rules/puzzles { Puzzle }
+import ./rules/street { Street }
 
 pub view PuzzleList() {
   <nav aria-label="Puzzles">
     <h3>"Puzzles"</h3>
-    <ol>
+    <ul>
       for index, puzzle in puzzles.all key index {
         <li><PuzzleLink index={index} puzzle={puzzle}/></li>
       }
-    </ol>
+    </ul>
   </nav>
 }
 
@@ -29,9 +30,31 @@ view PuzzleLink(index: Int, puzzle: Puzzle) {
     aria-label="Puzzle {index + 1}: {puzzle.name}{@standing}"
     aria-current={if playing.level == @level { "page" }}
   >
-    "{index + 1}"
-    if @is_solved {
-      <Icon name={if @is_at_par { icons.star } else { icons.check }}/>
-    }
+    <span class="number">
+      "{index + 1}"
+      if @is_solved {
+        <Icon name={if @is_at_par { icons.star } else { icons.check }}/>
+      }
+    </span>
+    <Thumbnail street={puzzle.street}/>
   </a>
+}
+
+// The street is centered in a box that the largest puzzle fills.
+view Thumbnail(street: Street) {
+  live left = F64(street.length - 7) / 2.0
+  live top = F64(street.lanes.size - 5) / 2.0
+
+  <svg class="thumbnail" viewBox="{@left} {@top} 7 5" aria-hidden="true">
+    for row, lane in street.lanes key row {
+      for column, spot in lane.spots key column {
+        (x, y) = (F64(column) + 0.5, F64(row) + 0.5)
+        if spot is some(color) {
+          <circle class="is-{color.name}" cx={x} cy={y} r="0.4" fill="var(--cloth)"/>
+        } else {
+          <circle cx={x} cy={y} r="0.12" fill="#46546e"/>
+        }
+      }
+    }
+  </svg>
 }

@@ -34,7 +34,7 @@ test "choosing a puzzle starts it afresh, and Back returns to the one before" {
   play(tab, [3])
   tab.click("Puzzle 9: The Lone Yellow")
   expect heading(tab) == "The Lone Yellow" and score(tab) == ["Moves 0", "Par 6"]
-  expect tab.texts(css("ol [aria-current]")) == ["9"]
+  expect tab.texts(css("li [aria-current]")) == ["9"]
   tab.back()
   expect heading(tab) == "First Drops"
 }
@@ -50,4 +50,10 @@ test "a link that names nothing says so, and shows a puzzle" {
   tab = open_page(each("/?puzzle=0", "/?puzzle=13", "/?street=Eryb-Er"))
   expect tab.has_text(role(:alert), "That link doesn't lead to a street")
   expect heading(tab) == "First Drops"
+}
+
+test "a puzzle's link has a dot for each of its umbrellas" {
+  tab = open_page("/")
+  counts = ["red", "yellow", "blue"].map(color => tab.count(css("a[href$='puzzle=9'] .is-{color}")))
+  expect counts == [6, 1, 4]
 }
