@@ -30,3 +30,9 @@ nav a[aria-current] {
   background: #2b3953;
   color: var(--foreground);
 }
+
+.extras {
+  display: flex;
+  gap: 2px;
+  margin-left: auto;
+}
