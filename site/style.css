@@ -90,3 +90,27 @@ h3 {
   margin: 0;
   color: #c3cddd;
 }
+
+/* On a narrow screen it's all one column that scrolls, and messages go under the avenue. */
+@media (max-width: 860px) {
+  .page {
+    gap: 10px;
+    height: auto;
+    padding: 10px 12px 24px;
+  }
+
+  .screen {
+    grid-template: "avenue" "toolbar" "message" "notes" / minmax(0, 1fr);
+    gap: 0;
+  }
+
+  .screen > aside {
+    margin-top: 18px;
+    overflow: visible;
+  }
+
+  .toolbar {
+    gap: 10px;
+    margin-top: 12px;
+  }
+}

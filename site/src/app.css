@@ -36,3 +36,23 @@ nav a[aria-current] {
   gap: 2px;
   margin-left: auto;
 }
+
+@media (max-width: 720px) {
+  header {
+    column-gap: 4px;
+  }
+
+  h1 {
+    font-size: min(1.55rem, 5.4vw);
+  }
+
+  nav {
+    order: 1;
+    width: 100%;
+  }
+
+  nav a {
+    flex: 1;
+    text-align: center;
+  }
+}

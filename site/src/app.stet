@@ -12,12 +12,17 @@ import ./workshop_screen { WorkshopScreen }
 view Page() {
   var listener = shortcuts.Listener()
 
-  <div class="page dark" on.keydown={if @listener.press(event, commands.all) is some(order) { commands.run(order) }}>
+  <div
+    class="page dark"
+    on.keydown={if @listener.press(event, commands.all) is some(order) { commands.run(order) }}
+  >
     <header>
       <h1>"Umbrellas on the Avenue"</h1>
       <Screens/>
       <div class="extras">
-        <button class="ghost" aria-label="How to play" on.click={commands.set_help(true)}><Icon name={icons.circle_question_mark}/><span class="wide-only">"How to play"</span></button>
+        <button class="ghost" aria-label="How to play" on.click={commands.set_help(true)}>
+          <Icon name={icons.circle_question_mark}/><span class="wide-only">"How to play"</span>
+        </button>
       </div>
     </header>
     if address.is_in_workshop { <WorkshopScreen/> } else { <PlayScreen/> }

@@ -22,8 +22,8 @@ task examine_draft {
 
   // The colors that need no search come first, so that they don't wait for one.
   for color in Color.all.sorted_by(it => not remainders.rule_out(street, it)) {
-    if @findings.has((street, color)) { continue }
+    if @findings.has((copy street, color)) { continue }
     found = await searching.examine(street, color)
-    @findings[(street, color)] = found
+    @findings[(copy street, color)] = found
   }
 }

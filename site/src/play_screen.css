@@ -66,3 +66,25 @@
   font-variant-numeric: tabular-nums;
   line-height: 1;
 }
+
+@media (max-width: 860px) {
+  .hint-place {
+    grid-area: message;
+    place-self: stretch;
+  }
+
+  .hint {
+    margin: 12px 0 0;
+  }
+}
+
+@media (max-width: 560px) {
+  .toolbar > * {
+    width: 100%;
+    justify-content: center;
+  }
+
+  .toolbar button {
+    flex: 1;
+  }
+}

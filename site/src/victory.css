@@ -39,3 +39,11 @@ p {
     translate: 0 14px;
   }
 }
+
+@media (max-width: 860px) {
+  .victory {
+    grid-area: message;
+    place-self: stretch;
+    margin: 12px 0 0;
+  }
+}

@@ -72,3 +72,14 @@
 .actions button {
   flex: 1;
 }
+
+@media (max-width: 560px) {
+  .toolbar > * {
+    width: 100%;
+  }
+
+  .toolbar button {
+    flex: 1;
+    padding-inline: 6px;
+  }
+}
