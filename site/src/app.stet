@@ -3,6 +3,7 @@ import icons { Icon }
 import widgets/shortcuts
 import widgets/toasts
 import ./address
+import ./chimes
 import ./commands
 import ./help { Help }
 import ./play_screen { PlayScreen }
@@ -20,6 +21,15 @@ view Page() {
       <h1>"Umbrellas on the Avenue"</h1>
       <Screens/>
       <div class="extras">
+        <button
+          class="ghost"
+          aria-label="Sound"
+          aria-pressed={chimes.is_on}
+          on.click={chimes.toggle()}
+        >
+          <Icon name={if chimes.is_on { icons.volume_2 } else { icons.volume_x }}/>
+          <span class="wide-only">"Sound"</span>
+        </button>
         <button class="ghost" aria-label="How to play" on.click={commands.set_help(true)}>
           <Icon name={icons.circle_question_mark}/><span class="wide-only">"How to play"</span>
         </button>

@@ -1,6 +1,7 @@
 // The game that's being played.
 import router
 import ./address
+import ./chimes
 import ./paint/scene { Stride }
 import ./progress
 import ./rules/game { Game }
@@ -69,10 +70,12 @@ pub fn advance(lane: Int) {
 fn make_move(lane: Int) {
   before = copy @game.street
   if not @game.advance(lane) { return }
+  chimes.play_move(before.pairs(lane))
   @stride = Stride { before, lane, started: Clock.monotonic() }
-  if @game.is_won() and @level.as_puzzle() is some(puzzle) {
-    progress.record(puzzle, @game.moves.size)
-  }
+
+  color = @game.street.matching_color() else return
+  chimes.play_win(color)
+  if @level.as_puzzle() is some(puzzle) { progress.record(puzzle, @game.moves.size) }
 }
 
 pub fn undo() {

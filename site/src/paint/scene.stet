@@ -3,6 +3,7 @@ import ../rules/street { Street }
 import ./choreography { Figure }
 
 const move_seconds = 0.9
+pub const walk_seconds: F64 = move_seconds * choreography.walk_share
 const undo_seconds = 0.4
 const clearing_seconds = 1.8
 
