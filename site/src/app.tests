@@ -42,3 +42,8 @@ test "nothing in the side column is cut off" {
   tab = open_page(each("/?puzzle=12", "/?workshop=open"))
   expect not tab.overflows_horizontally(css("aside"))
 }
+
+test "random use never breaks the page" {
+  set_time_limit(5m)
+  open_page(each("/", "/?workshop=open")).run_random_steps(40)
+}

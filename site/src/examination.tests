@@ -65,6 +65,7 @@ test "an edit drops the search that was under way" {
   tab = open_draft("Wyrby__b-E_bby_yb-Wrybrr_r")
   expect tab.is_visible("Searching…")
   tab.click("Clear")
+  expect verdicts(tab)[0] == "No route found" and reasons(tab)[0] == "There are no umbrellas yet."
   tab.click("Lane 1, spot 1")
   expect verdicts(tab) == ["0 moves", "Impossible", "Impossible"]
   expect reasons(tab)[0] == "The street is all red already."

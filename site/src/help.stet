@@ -12,14 +12,24 @@ pub view Help(on.close) {
     </header>
     <div class="parts">
       <div>
-        <p>"Make every umbrella the same color, in as few moves as you can. Par is the fewest possible."</p>
+        <p>
+          "Make every umbrella the same color, in as few moves as you can. Par is the fewest possible."
+        </p>
         <h3>"A move"</h3>
-        <p>"One lane walks a step along its arrow, and loops round at the end. Point at a lane, or hold a finger on it, to see what it would do."</p>
-        <p>"Each walker who stops alongside a different color turns, with that neighbor, into the third color. An umbrella pairs only once in a move, and tries the lane above first."</p>
+        <p>
+          "One lane walks a step along its arrow, and loops round at the end. Point at a lane, or hold a finger on it, to see what it would do."
+        </p>
+        <p>
+          "Each walker who stops alongside a different color turns, with that neighbor, into the third color. An umbrella pairs only once in a move, and tries the lane above first."
+        </p>
         <Recipes/>
         <h3>"Why a color can be impossible"</h3>
-        <p>"A pair changes the three counts by −1, −1 and +2, which shifts all their remainders by three alike. So two counts with different remainders always differ. They can never both be zero, and the third color can never win."</p>
-        <p>"Equal remainders promise nothing, since the gaps may still get in the way. Then the page searches, and tells you if that leaves the question undecided."</p>
+        <p>
+          "A pair changes the three counts by −1, −1 and +2, which shifts all their remainders by three alike. So two counts with different remainders always differ. They can never both be zero, and the third color can never win."
+        </p>
+        <p>
+          "Equal remainders promise nothing, since the gaps may still get in the way. Then the page searches, and tells you if that leaves the question undecided."
+        </p>
       </div>
       <div>
         <h3>"Keys"</h3>

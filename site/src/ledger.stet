@@ -19,7 +19,13 @@ pub view Ledger(street: Street) {
         <li class="entry" class.possible={not is_ruled_out}>
           <Tally street={street} color={color}/>
           <span class="verdict">
-            if is_ruled_out { "Impossible" } else { "Not ruled out" }
+            if is_ruled_out {
+              "Impossible"
+            } else if street.is_all(color) {
+              "Matched"
+            } else {
+              "Not ruled out"
+            }
           </span>
         </li>
       }

@@ -24,6 +24,13 @@ pub view PlayScreen() {
     aimed_lane: @aimed_lane else hints.hinted_lane,
   }
 
+  // A lane that goes from under the pointer never hears it leave.
+  task forget_aim {
+    restart on playing.level
+
+    @aimed_lane = none
+  }
+
   <main class="screen">
     <Avenue scene={@scene}>
       for index, lane in playing.game.street.lanes key index {

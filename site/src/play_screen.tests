@@ -55,3 +55,13 @@ test "pointing at a lane shows the color of each pair that it would make, and ma
   expect painted(tab, 3, 6) == "r_y_r_-_y_r_y-_b__b_"
   expect letter_at(tab, 3, 1.04, 1.04) == "_"
 }
+
+test "with reduced motion, a move is painted at once" {
+  tab = open_page("/")
+  tab.set_reduced_motion(true)
+  tab.set_frame_rate(30)
+  wait(1s)
+  tab.click("Advance lane 3")
+  wait(100ms)
+  expect letter_at(tab, 3, 5.6, 2.6) == "r"
+}

@@ -8,6 +8,7 @@ test "a win at par is called the fewest, and leads to the next puzzle" {
   play(tab, [1])
   expect tab.texts(css(".victory [role=status]"))
     == ["All blue in 1 move That's the fewest possible."]
+  expect tab.texts(css(".verdict")) == ["Impossible", "Impossible", "Matched"]
   tab.click("Next puzzle")
   expect tab.address() == "/?puzzle=2" and heading(tab) == "Mind the Gap"
   expect score(tab) == ["Moves 0", "Par 2"] and not tab.is_visible(css(".victory"))

@@ -26,7 +26,7 @@ p {
   color: #c3cddd;
 }
 
-/* The card waits for the last move to play out. */
+/* The card waits for the last move to play out, and takes no press while it's unseen. */
 @media (prefers-reduced-motion: no-preference) {
   .victory {
     animation: rise 0.5s ease-out 0.9s backwards;
@@ -36,6 +36,7 @@ p {
 @keyframes rise {
   from {
     opacity: 0;
+    pointer-events: none;
     translate: 0 14px;
   }
 }

@@ -50,6 +50,7 @@ pub fn reason(finding: Finding, street: Street, color: Color) -> Text {
     :shortest(route) => "{lanes(route)} No route is shorter."
     :reachable(route, fewest) =>
       "{lanes(route)} The shortest route is undecided, but takes at least {moves(fewest)}."
+    :ran_out(_) if Color.all.all(it => street.count(it) == 0) => "There are no umbrellas yet."
     :ran_out(seen) => "The remainders allow it, but the search tried every arrangement that follows from this one ({seen.with_commas()} in all)."
     :undecided(fewest) => "The remainders allow it, but the search gave up. If there's a route, it takes at least {moves(fewest)}."
   }

@@ -85,3 +85,11 @@ test "a friend can play a copied link, and take the street to their own workshop
   tab.click("Undo")
   expect draft(tab) == "W_b_r_-Wr_y__-E_y_b_"
 }
+
+test "a street can still be laid out when the browser won't save it" {
+  tab = open_page(workshop)
+  tab.set_storage_full(true)
+  tab.click("Lane 1, spot 1")
+  tab.click("Lane 1, spot 3")
+  expect tab.texts(css(".count"))[0] == "4 red, remainder 1"
+}
