@@ -31,6 +31,9 @@ pub fn hint(advice: Advice) -> Text {
 }
 
 pub fn verdict(finding: Finding) -> Text {
+  claim (result == "Impossible") == (finding is :impossible)
+  claim (result == "Undecided") == (finding is :undecided(_))
+
   match finding {
     :impossible => "Impossible"
     :shortest(route) | :reachable(route, _) => moves(route.size)

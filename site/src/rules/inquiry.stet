@@ -120,13 +120,3 @@ fn scout_on(edit scout: Scout, fewest: Int, limits: Limits) -> Stage? {
   if scout.is_stuck() or scout.depth >= limits.scout_depth { return :finished(:undecided(fewest)) }
   none
 }
-
-// The whole inquiry at once, for a caller that can wait.
-pub fn examine(street: Street, color: Color, limits: Limits = Limits {}) -> Finding {
-  claim result.is_true_of(street, color)
-
-  var inquiry = Inquiry(street, color, limits: limits)
-  loop {
-    if inquiry.work() is some(finding) { return finding }
-  }
-}
