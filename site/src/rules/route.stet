@@ -16,11 +16,7 @@ pub fn follow(start: Street, route: [Int]) -> Street {
   claim result == end_of(start, route)
 
   var street = copy start
-  for done, lane in route {
-    invariant street == end_of(start, route[..done])
-
-    street = street.advanced(lane)
-  }
+  for lane in route { street = street.advanced(lane) }
 
   street
 }

@@ -196,6 +196,7 @@ pub fn Street.advanced(self, lane: Int) -> Street {
       next.count(color) == @count(color) + gain(pairs[..done], color)
     }
 
+    // The pairs that are still to turn are as they met, since no umbrella is in two.
     invariant every later in done..pairs.size {
       column = pairs[later].column
       next.at(lane, column) == @arrival(lane, column)

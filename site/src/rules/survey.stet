@@ -9,6 +9,7 @@ pub type Step = found(route: List<Int>) | exhausted | unfinished
 pub type Survey {
   pub readonly start: Street,
   pub readonly color: Color,
+  // Every route of up to this many moves has been tried.
   pub readonly depth: Int,
   // How many moves it takes to come to each street that has been seen.
   depths: Map<Street, Int>,
@@ -56,6 +57,7 @@ pub fn Survey.step(edit self) -> Step {
 
   prove has_no_route_under(@start, @color, @depth + 1) by { nothing_is_nearer(self) }
 
+  // The street stays in its layer until the end, so that an early return loses nothing.
   trail = copy (@layer.last() else return @go_deeper())
   for lane in 0..trail.street.lanes.size {
     next = trail.extended(lane)
