@@ -27,7 +27,7 @@ pub fn painted(tab: BrowserTab, lanes: Int, length: Int) -> Text {
     // This is near the tip, and inside each umbrella's pattern.
     y = F64(row) + 0.6
     rows.push(
-      List.filled_by(length, column => letter_on(tab, board, lanes, F64(column) + 0.6, y)).join("")
+      List.filled_by(length, column => letter(pixel(tab, board, lanes, F64(column) + 0.6, y))).join("")
     )
   }
 
@@ -36,7 +36,11 @@ pub fn painted(tab: BrowserTab, lanes: Int, length: Int) -> Text {
 
 // The color at a point that's given in cells.
 pub fn letter_at(tab: BrowserTab, lanes: Int, x: F64, y: F64) -> Text {
-  letter_on(tab, board_on_canvas(tab), lanes, x, y)
+  letter(pixel(tab, board_on_canvas(tab), lanes, x, y))
+}
+
+pub fn opacity_at(tab: BrowserTab, lanes: Int, x: F64, y: F64) -> Int {
+  pixel(tab, board_on_canvas(tab), lanes, x, y).a
 }
 
 fn board_on_canvas(tab: BrowserTab) -> BoundingBox {
@@ -44,14 +48,14 @@ fn board_on_canvas(tab: BrowserTab) -> BoundingBox {
   BoundingBox { ..board, x: board.x - canvas.x, y: board.y - canvas.y }
 }
 
-fn letter_on(tab: BrowserTab, board: BoundingBox, lanes: Int, x: F64, y: F64) -> Text {
+fn pixel(tab: BrowserTab, board: BoundingBox, lanes: Int, x: F64, y: F64) -> TestColor {
   cell = board.height / F64(lanes)
-  letter(tab.color_at(css("#picture"), board.x + cell * (x + 1.0), board.y + cell * y))
+  tab.color_at(css("#picture"), board.x + cell * (x + 1.0), board.y + cell * y)
 }
 
-fn letter(pixel: TestColor) -> Str {
-  if pixel.a < 250 { return "_" }
-  if pixel.b > pixel.r + 60 { return "b" }
-  if pixel.r > pixel.g + 80 { return "r" }
-  if pixel.r > 170 and pixel.g > pixel.b + 20 { "y" } else { "_" }
+fn letter(color: TestColor) -> Str {
+  if color.a < 250 { return "_" }
+  if color.b > color.r + 60 { return "b" }
+  if color.r > color.g + 80 { return "r" }
+  if color.r > 170 and color.g > color.b + 20 { "y" } else { "_" }
 }

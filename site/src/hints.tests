@@ -1,5 +1,5 @@
-import test_tabs { BrowserTab, becomes_true, css }
-import ./helpers { open_page, play }
+import test_tabs { BrowserTab, becomes_true, css, wait }
+import ./helpers { letter_at, open_page, play }
 
 with test_tabs
 
@@ -54,4 +54,11 @@ test "a hint owns up when the search is undecided" {
   tab = open_page("/?street=Wyrby__b-E_bby_yb-Wrybrr_r")
   expect ask_for_hint(tab)
     == "Undecided. The search gave up before it found a route, but there may be one."
+}
+
+test "a hint previews its move on the avenue" {
+  tab = open_page("/?street=Er___-E___y")
+  expect ask_for_hint(tab) == "Advance lane 2. That leads to all blue in 1 move."
+  wait(1s)
+  expect letter_at(tab, 2, 0.04, 1.04) == "b"
 }

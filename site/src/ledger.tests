@@ -24,4 +24,8 @@ test "the key gives the third color for each two" {
     "Red and blue both turn yellow.",
     "Yellow and blue both turn red.",
   ]
+  for index, third in ["blue", "yellow", "red"] {
+    expect tab.count(css(".recipes li:nth-child({index + 1}) .arrow ~ .is-{third}")) == 2
+    expect tab.count(css(".recipes li:nth-child({index + 1}) .is-{third}")) == 2
+  }
 }

@@ -1,5 +1,5 @@
 import test_tabs { css, wait }
-import ./helpers { letter_at, open_page, painted, score }
+import ./helpers { letter_at, opacity_at, open_page, painted, score }
 
 with test_tabs
 
@@ -64,4 +64,27 @@ test "with reduced motion, a move is painted at once" {
   tab.click("Advance lane 3")
   wait(100ms)
   expect letter_at(tab, 3, 5.6, 2.6) == "r"
+}
+
+test "a preview rings the walker who goes round the loop, and the neighbor at the other end" {
+  tab = open_page("/?street=E__r-Ey__")
+  tab.hover("Advance lane 1")
+  wait(1s)
+  expect [0.5, 1.5, 2.5].map(x => letter_at(tab, 2, x, 0.03)).join("") == "__b"
+  expect [0.5, 1.5, 2.5].map(x => letter_at(tab, 2, x, 1.97)).join("") == "b__"
+}
+
+test "the signs and the arrows in the road give each lane's number and its way" {
+  tab = open_page("/?street=E__r-W__y")
+  expect tab.texts(css(".sign:first-child")) == ["1", "2"]
+
+  // These are the heads of the icons that point right and left.
+  expect tab.count(css(".lane:first-child [d*='12 5l7 7-7 7']")) == 1
+  expect tab.count(css(".lane:last-child [d*='12 19l-7-7 7-7']")) == 1
+
+  // The rain hangs still for this, so that no ripple happens to cross the pixels.
+  tab.set_reduced_motion(true)
+  wait(1s)
+  expect [0.445, 0.555].map(x => opacity_at(tab, 2, x, 0.5) > 50) == [false, true]
+  expect [0.445, 0.555].map(x => opacity_at(tab, 2, x, 1.5) > 50) == [true, false]
 }
