@@ -26,7 +26,7 @@ canvas {
 
 /* The board is the lanes and the arcade at each end. The painter measures it to place the street. */
 #board {
-  --cell: min(100cqw / (var(--length) + 2.1), 100cqh / (var(--lanes) + 2.3), 110px);
+  --cell: min(100cqw / (var(--length) + 2.1), 100cqh / (var(--lanes) + 2.3), 132px);
   position: relative;
   display: grid;
   grid-auto-rows: var(--cell);

@@ -26,9 +26,9 @@ test "a verdict gives its grounds, and follows each edit" {
   tab = open_draft("Eyyr_-E__b_")
   expect verdicts(tab) == ["Impossible", "2 moves", "Impossible"]
   expect reasons(tab) == [
-    "Yellow leaves 2 and blue leaves 1, so they can never both run out.",
+    "Yellow's remainder is 2 and blue's is 1, so they can never both run out.",
     "Advance 2, 1. No route is shorter.",
-    "Red leaves 1 and yellow leaves 2, so they can never both run out.",
+    "Red's remainder is 1 and yellow's is 2, so they can never both run out.",
   ]
 
   // That makes two red, one yellow and one blue.

@@ -68,3 +68,19 @@ a[aria-current] {
   border-color: var(--mint);
   color: var(--foreground);
 }
+
+/* A short window has room for the numbers alone. */
+@media (min-width: 861px) and (max-height: 730px) {
+  ul {
+    grid-template-columns: repeat(6, minmax(0, 1fr));
+  }
+
+  a {
+    justify-content: center;
+    height: 40px;
+  }
+
+  .thumbnail {
+    display: none;
+  }
+}

@@ -47,7 +47,7 @@ pub fn reason(finding: Finding, street: Street, color: Color) -> Text {
   match finding {
     :impossible => {
       (one, other) = color.others()
-      "{one.title} leaves {remainder(street, one)} and {other.name} leaves {remainder(street, other)}, so they can never both run out."
+      "{one.title}'s remainder is {remainder(street, one)} and {other.name}'s is {remainder(street, other)}, so they can never both run out."
     }
     :shortest(route) if route.is_empty() => "The street is all {color.name} already."
     :shortest(route) => "{lanes(route)} No route is shorter."
