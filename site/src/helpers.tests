@@ -27,7 +27,9 @@ pub fn painted(tab: BrowserTab, lanes: Int, length: Int) -> Text {
     // This is near the tip, and inside each umbrella's pattern.
     y = F64(row) + 0.6
     rows.push(
-      List.filled_by(length, column => letter(pixel(tab, board, lanes, F64(column) + 0.6, y))).join("")
+      List
+        .filled_by(length, column => letter(pixel(tab, board, lanes, F64(column) + 0.6, y)))
+        .join("")
     )
   }
 
