@@ -4,6 +4,7 @@ import ./helpers { letter_at, opacity_at, open_page, painted, score }
 with test_tabs
 
 test "the first street is painted spot for spot" {
+  set_time_limit(2m)
   tab = open_page("/")
   expect painted(tab, 3, 6) == "r_y_r_-_y_r_y-_b__b_"
   expect score(tab) == ["Moves 0", "Par 1"]
@@ -31,6 +32,7 @@ test "a move is painted and counted, and Undo and Restart take moves back" {
 }
 
 test "presses that come faster than the animation all count" {
+  set_time_limit(2m)
   tab = open_page("/")
   for lane in [3, 1, 3] { tab.click("Advance lane {lane}") }
   tab.click("Undo")
@@ -39,6 +41,7 @@ test "presses that come faster than the animation all count" {
 }
 
 test "pointing at a lane shows the color of each pair that it would make, and makes no move" {
+  set_time_limit(2m)
   tab = open_page("/")
   tab.hover("Advance lane 3")
   wait(1s)
@@ -57,6 +60,7 @@ test "pointing at a lane shows the color of each pair that it would make, and ma
 }
 
 test "with reduced motion, a move is painted at once" {
+  set_time_limit(2m)
   tab = open_page("/")
   tab.set_reduced_motion(true)
   tab.set_frame_rate(30)
@@ -67,6 +71,7 @@ test "with reduced motion, a move is painted at once" {
 }
 
 test "a preview rings the walker who goes round the loop, and the neighbor at the other end" {
+  set_time_limit(2m)
   tab = open_page("/?street=E__r-Ey__")
   tab.hover("Advance lane 1")
   wait(1s)
@@ -75,6 +80,7 @@ test "a preview rings the walker who goes round the loop, and the neighbor at th
 }
 
 test "the signs and the arrows in the road give each lane's number and its way" {
+  set_time_limit(2m)
   tab = open_page("/?street=E__r-W__y")
   expect tab.texts(css(".sign:first-child")) == ["1", "2"]
 

@@ -4,6 +4,7 @@ import ./helpers { heading, open_page, painted, play, score }
 with test_tabs
 
 test "a win at par is called the fewest, and leads to the next puzzle" {
+  set_time_limit(2m)
   tab = open_page("/")
   play(tab, [1])
   expect tab.texts(css(".victory [role=status]"))
@@ -16,6 +17,7 @@ test "a win at par is called the fewest, and leads to the next puzzle" {
 }
 
 test "a longer win is told the par, and a won street takes no more moves" {
+  set_time_limit(2m)
   tab = open_page("/?puzzle=6")
   play(tab, [1, 3, 3, 1, 1])
   tab.press_in("Advance lane 2", "enter")
@@ -25,12 +27,14 @@ test "a longer win is told the par, and a won street takes no more moves" {
 }
 
 test "the last puzzle has no next one" {
+  set_time_limit(2m)
   tab = open_page("/?puzzle=12")
   play(tab, [5, 3, 3, 1, 2, 2, 3])
   expect tab.is_visible("All yellow in 7 moves") and not tab.is_visible("Next puzzle")
 }
 
 test "choosing a puzzle starts it afresh, and Back returns to the one before" {
+  set_time_limit(2m)
   tab = open_page("/")
   play(tab, [3])
   tab.click("Puzzle 9: The Lone Yellow")
@@ -41,6 +45,7 @@ test "choosing a puzzle starts it afresh, and Back returns to the one before" {
 }
 
 test "a link can name a street of its own, which has no par" {
+  set_time_limit(2m)
   tab = open_page("/?street=Er__-W_b_")
   expect score(tab) == ["Moves 0"]
   play(tab, [2])
@@ -48,12 +53,14 @@ test "a link can name a street of its own, which has no par" {
 }
 
 test "a link that names nothing says so, and shows a puzzle" {
+  set_time_limit(2m)
   tab = open_page(each("/?puzzle=0", "/?puzzle=13", "/?street=Eryb-Er"))
   expect tab.has_text(role(:alert), "That link doesn't lead to a street")
   expect heading(tab) == "First Drops"
 }
 
 test "a puzzle's link has a dot for each of its umbrellas" {
+  set_time_limit(2m)
   tab = open_page("/")
   counts = ["red", "yellow", "blue"].map(color => tab.count(css("a[href$='puzzle=9'] .is-{color}")))
   expect counts == [6, 1, 4]

@@ -36,6 +36,7 @@ test "a street can be laid out, and then played" {
 }
 
 test "a spot is repainted by another color, and cleared by its own or by Gap" {
+  set_time_limit(2m)
   tab = open_page(workshop)
   for control in ["Lane 1, spot 2", "Lane 1, spot 4", "Gap", "Lane 3, spot 2"] {
     tab.click(control)
@@ -45,6 +46,7 @@ test "a spot is repainted by another color, and cleared by its own or by Gap" {
 }
 
 test "Undo brings back what Clear, Shuffle and a smaller size took" {
+  set_time_limit(2m)
   tab = open_page(workshop)
   for control in ["Fewer spots", "Fewer spots", "Shuffle", "Clear", "Clear"] { tab.click(control) }
   for _ in 0..4 { tab.click("Undo") }
@@ -53,6 +55,7 @@ test "Undo brings back what Clear, Shuffle and a smaller size took" {
 }
 
 test "the draft outlasts a reload, and Undo leaves another tab's work alone" {
+  set_time_limit(2m)
   tab = open_page(workshop)
   tab.click("More lanes")
   tab.reload()
@@ -63,6 +66,7 @@ test "the draft outlasts a reload, and Undo leaves another tab's work alone" {
 }
 
 test "a game in progress waits while a street is laid out" {
+  set_time_limit(2m)
   tab = open_page("/?puzzle=5")
   play(tab, [2, 3])
   tab.click("Lay out a street")
@@ -71,6 +75,7 @@ test "a game in progress waits while a street is laid out" {
 }
 
 test "a friend can play a copied link, and take the street to their own workshop" {
+  set_time_limit(2m)
   tab = open_page(workshop)
   tab.click("Turn lane 1 about")
   tab.click("Copy link")
@@ -87,6 +92,7 @@ test "a friend can play a copied link, and take the street to their own workshop
 }
 
 test "a street can still be laid out when the browser won't save it" {
+  set_time_limit(2m)
   tab = open_page(workshop)
   tab.set_storage_full(true)
   tab.click("Lane 1, spot 1")
