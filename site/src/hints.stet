@@ -1,7 +1,6 @@
 // Hints for the game that's being played.
 import ./playing
-import ./rules/advice { Advice, Report }
-import ./rules/color { Color }
+import ./rules/advice { Advice }
 import ./rules/street { Street }
 import ./searching
 
@@ -26,12 +25,7 @@ task answer {
   if not @is_asked { @asked_about = none }
   street = copy (@asked_about else return)
   if @known.has(street) { return }
-  var reports = List<Report>()
-  for color in Color.all {
-    reports.push(Report { color, finding: await searching.examine(street, color) })
-  }
-
-  remember(street, advice.advise(reports))
+  remember(street, await searching.find_advice(street))
 }
 
 // Every street along a route gets the rest of that route. Otherwise a later search could choose

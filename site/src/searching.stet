@@ -1,4 +1,5 @@
 // Runs an inquiry without freezing the page.
+import ./rules/advice { Advice, Report }
 import ./rules/color { Color }
 import ./rules/inquiry { Finding, Inquiry }
 import ./rules/street { Street }
@@ -11,4 +12,16 @@ pub fn examine(street: Street, color: Color) -> Finding {
     if inquiry.work() is some(finding) { return finding }
     await sleep(1ms)
   }
+}
+
+// Examines every color, to find the best thing to tell a player.
+pub fn find_advice(street: Street) -> Advice {
+  claim result.is_true_of(street)
+
+  var reports = List<Report>()
+  for color in Color.all {
+    reports.push(Report { color, finding: await examine(street, color) })
+  }
+
+  advice.advise(reports)
 }

@@ -1,22 +1,51 @@
 // What to tell a player who asks for a hint, given what was found for each color.
 import ./color { Color }
 import ./inquiry { Finding }
+import ./remainders
+import ./route { has_no_route, solves }
+import ./street { Street }
 
 pub data Report { color: Color, finding: Finding }
 
 pub type Advice = follow(color: Color, route: List<Int>) | all_impossible | ran_out | undecided
 
+// Everything that a hint tells the player.
+pub spec fn Advice.is_true_of(self, street: Street) -> Bool {
+  (self is :all_impossible) == (every color: Color { remainders.rule_out(street, color) })
+    and match self {
+      :follow(color, route) => solves(street, route, color)
+      :all_impossible | :ran_out => every color: Color { has_no_route(street, color) }
+      :undecided => true
+    }
+}
+
+// Whether no color is left out, and all that's reported is true.
+pub spec fn are_full_and_true(reports: [Report], street: Street) -> Bool {
+  (every color: Color {
+    any report in reports { report.color == color }
+  }) and (every report in reports { report.finding.is_true_of(street, report.color) })
+}
+
 pub fn advise(reports: [Report]) -> Advice {
-  claim match result {
-    :follow(color, route) => (any report in reports {
-      report.color == color and report.finding.route() == route
-    })
+  spec has_route = any report in reports { report.finding.route() is not none }
+  spec has_given_up = any report in reports { report.finding is :undecided(_) }
+  spec has_run_out = any report in reports { report.finding is :ran_out(_) }
+  claim (result is :follow(_, _)) == has_route
+  claim (result is :undecided) == (has_given_up and not has_route)
+  claim (result is :ran_out) == (has_run_out and not has_given_up and not has_route)
+  claim (result is :all_impossible) == every report in reports { report.finding is :impossible }
+
+  // The route is the shortest of those that were found.
+  claim if result is :follow(color, route) {
+    (any report in reports { report.color == color and report.finding.route() == route })
       and (every report in reports {
         if report.finding.route() is some(other) { route.size <= other.size }
       })
-    :all_impossible => every report in reports { report.finding is :impossible }
-    :ran_out => every report in reports { report.finding is :impossible | :ran_out(_) }
-    :undecided => every report in reports { report.finding.route() is none }
+  }
+
+  // The player is never sent the wrong way, or told to give up on a street that can be won.
+  claim every street: Street {
+    if are_full_and_true(reports, street) { result.is_true_of(street) }
   }
 
   var advice = Advice.all_impossible

@@ -12,3 +12,15 @@ expect advice_for(:shortest([0, 1, 0]), :reachable([1, 1], 1), :undecided(9))
 expect advice_for(:ran_out(4), :undecided(9), :ran_out(4)) == :undecided
 expect advice_for(:impossible, :ran_out(4), :impossible) == :ran_out
 expect advice_for(:impossible, :impossible, :impossible) == :all_impossible
+
+test "a hint is undecided, or has run out, only if a search was, whichever color that is" {
+  findings: List<Finding> = [:impossible, :ran_out(4), :undecided(9)]
+  for red in 0..3 {
+    for yellow in 0..3 {
+      for blue in 0..3 {
+        expected = [Advice.all_impossible, :ran_out, :undecided][max(red, max(yellow, blue))]
+        expect advice_for(findings[red], findings[yellow], findings[blue]) == expected
+      }
+    }
+  }
+}

@@ -31,6 +31,8 @@ pub spec fn Finding.is_true_of(self, street: Street, color: Color) -> Bool {
 }
 
 pub fn Finding.route(self) -> List<Int>? {
+  claim (result is none) == (self is :impossible | :ran_out(_) | :undecided(_))
+
   match self {
     :shortest(route) | :reachable(route, _) => route
     else => none
