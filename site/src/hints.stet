@@ -1,12 +1,12 @@
 // Hints for the game that's being played.
 import ./playing
-import ./rules/advice { Advice }
+import ./rules/hint_book { HintBook }
 import ./rules/street { Street }
 import ./searching
 
 // A hint is about one street, and shows only while the game stands there.
 var asked_about: Street? = none
-var known = Map<Street, Advice>()
+var known = HintBook()
 
 pub live is_asked = @asked_about == playing.game.street
 
@@ -24,18 +24,7 @@ task answer {
 
   if not @is_asked { @asked_about = none }
   street = copy (@asked_about else return)
-  if @known.has(street) { return }
-  remember(street, await searching.find_advice(street))
-}
-
-// Every street along a route gets the rest of that route. Otherwise a later search could choose
-// another, and someone who followed every hint might be led in circles.
-fn remember(start: Street, answer: Advice) {
-  @known[start] = answer
-  :follow(color, route) = answer else return
-  var street = copy start
-  for done, lane in route {
-    @known[street] = :follow(color, route[done..])
-    street = street.advanced(lane)
-  }
+  if @known.get(street) is not none { return }
+  found = await searching.find_advice(street)
+  @known.remember(street, found)
 }

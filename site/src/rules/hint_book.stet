@@ -1,0 +1,68 @@
+// The hints that have been worked out, each kept with its street.
+//
+// Every street along a route gets the rest of that route. Otherwise a later search could choose
+// another, and someone who followed every hint might be led in circles.
+import ./advice { Advice }
+import ./color { Color }
+import ./remainders
+import ./route { end_of, solves }
+import ./street { Street }
+
+pub type HintBook { hints: Map<Street, Advice> = Map() }
+  // A hint is true of the street that it's kept with.
+  claim every street, hint in @hints { hint.is_true_of(street) }
+  // Taking a hint leads to one with fewer moves. So hints never go in circles, and the player who
+  // takes them all wins in no more moves than the first one promised.
+  claim every street, hint in @hints {
+    if hint is :follow(_, route) and route.first() is some(lane) {
+      street.has_lane(lane) and wins_within(@hints.get(street.advanced(lane)), route.size - 1)
+    }
+  }
+
+pub spec fn wins_within(hint: Advice?, moves: Int) -> Bool {
+  hint is some(:follow(_, route)) and route.size <= moves
+}
+
+pub fn HintBook.new() -> HintBook { HintBook {} }
+
+pub fn HintBook.get(self, street: Street) -> Advice? {
+  claim if result is some(hint) { hint.is_true_of(street) }
+
+  @hints.get(street)
+}
+
+pub fn HintBook.remember(edit self, start: Street, answer: Advice) {
+  proved require answer.is_true_of(start)
+  claim match answer {
+    :follow(_, route) => wins_within(@get(start), route.size)
+    else => @get(start) == (old @get(start) else answer)
+  }
+
+  if answer is :follow(color, route) {
+    @remember_route(start, color, route)
+  } else if not @hints.has(start) {
+    @hints[start] = answer
+  }
+}
+
+// A street that has a route as short already keeps it, so that no earlier promise is broken.
+fn HintBook.remember_route(edit self, street: Street, color: Color, route: [Int]) {
+  proved require solves(street, route, color)
+  claim wins_within(@hints.get(street), route.size)
+
+  if route.first() is some(lane) {
+    proof first_move_leaves_the_rest(street, route)
+    @remember_route(street.advanced(lane), color, route[1..])
+  }
+
+  if @hints.get(street) is some(:follow(_, known)) and known.size <= route.size { return }
+  proof remainders.a_route_keeps_the_ruling(street, route, color)
+  @hints[street] = :follow(color, route)
+}
+
+proof fn first_move_leaves_the_rest(start: Street, route: [Int]) {
+  require route.size > 0, start.has_lane(route[0])
+  claim end_of(start, route) == end_of(start.advanced(route[0]), route[1..])
+
+  if route.size > 1 { first_move_leaves_the_rest(start, route[..route.size - 1]) }
+}
