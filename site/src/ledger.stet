@@ -15,18 +15,9 @@ pub view Ledger(street: Street) {
     <h3>"Which color can win?"</h3>
     <ul>
       for color in Color.all {
-        is_ruled_out = remainders.rule_out(street, color)
-        <li class="entry" class.possible={not is_ruled_out}>
+        <li class="entry" class.possible={not remainders.rule_out(street, color)}>
           <Tally street={street} color={color}/>
-          <span class="verdict">
-            if is_ruled_out {
-              "Impossible"
-            } else if street.is_all(color) {
-              "Matched"
-            } else {
-              "Not ruled out"
-            }
-          </span>
+          <span class="verdict">{wording.standing(street, color)}</span>
         </li>
       }
     </ul>

@@ -17,6 +17,20 @@ test "the ledger's counts follow the moves, and its verdicts stay" {
   expect tab.count(css(".is-blue .three")) == 0 and tab.count(css(".is-blue .over")) == 1
 }
 
+test "the ledger can rule out every color, or none, and marks those that are left" {
+  tab = open_page("/?street=Err_-E__b")
+  expect tab.texts(css(".verdict")) == ["Impossible", "Impossible", "Impossible"]
+  expect tab.count(css(".possible")) == 0
+
+  // No route reaches any color here, but it isn't the remainders that say so.
+  tab.visit("/?street=Ery_-E___-E__b")
+  expect tab.texts(css(".verdict")) == ["Not ruled out", "Not ruled out", "Not ruled out"]
+
+  tab.visit("/?street=Errr_-Ey___")
+  expect tab.texts(css(".verdict")) == ["Impossible", "Not ruled out", "Impossible"]
+  expect tab.texts(css(".possible .count")) == ["1 yellow, remainder 1"]
+}
+
 test "the key gives the third color for each two" {
   tab = open_page("/")
   expect tab.texts(css(".recipes .sr-only")) == [

@@ -3,9 +3,18 @@ import ./rules/advice { Advice }
 import ./rules/color { Color }
 import ./rules/inquiry { Finding }
 import ./rules/remainders { remainder }
+import ./rules/route { has_no_route }
 import ./rules/street { Heading, Lane, Street }
 
-pub fn moves(count: Int) -> Text { count.with_noun("move", "moves") }
+pub fn moves(count: Int) -> Text {
+  claim result == decimal_with_commas(count) + if count == 1 { " move" } else { " moves" }
+
+  count.with_noun("move", "moves")
+}
+
+spec fn says_impossible(words: [u8]) -> Bool {
+  words.contains("impossible") or words.contains("Impossible")
+}
 
 pub fn way(heading: Heading) -> Str {
   if heading is :east { "right" } else { "left" }
@@ -18,7 +27,30 @@ pub fn lane(lane: Lane) -> Text {
   "Walks {way(lane.heading)}: {spots}"
 }
 
+// What the play screen's ledger says of a color, without any search.
+pub fn standing(street: Street, color: Color) -> Text {
+  claim (result == "Impossible") == remainders.rule_out(street, color)
+  claim (result == "Matched") == street.is_all(color)
+  claim result == "Impossible" or result == "Matched" or result == "Not ruled out"
+  claim if result == "Impossible" { has_no_route(street, color) }
+
+  if remainders.rule_out(street, color) {
+    proof remainders.a_ruled_out_color_has_no_route(street, color)
+    return "Impossible"
+  }
+
+  if street.is_all(color) { "Matched" } else { "Not ruled out" }
+}
+
 pub fn hint(advice: Advice) -> Text {
+  claim says_impossible(result) == (advice is :all_impossible)
+  claim result.starts_with("Undecided") == (advice is :undecided)
+  claim result.contains("tried every arrangement") == (advice is :ran_out)
+  claim if advice is :follow(color, route) and route.first() is some(lane) {
+    result.starts_with("Advance lane " + signed_decimal(lane + 1) + ".")
+      and result.ends_with(" all " + color.name + " in " + moves(route.size) + ".")
+  }
+
   match advice {
     :follow(color, route) => {
       first = route.first() else return "The street is all {color.name} already."
