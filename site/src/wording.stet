@@ -3,7 +3,7 @@ import ./rules/advice { Advice }
 import ./rules/color { Color }
 import ./rules/inquiry { Finding }
 import ./rules/remainders { remainder }
-import ./rules/route { has_no_route }
+import ./rules/route { has_no_route, has_no_route_under }
 import ./rules/street { Heading, Lane, Street }
 
 pub fn moves(count: Int) -> Text {
@@ -48,7 +48,7 @@ pub fn hint(advice: Advice) -> Text {
   claim result.contains("tried every arrangement") == (advice is :ran_out)
   claim if advice is :follow(color, route) and route.first() is some(lane) {
     result.starts_with("Advance lane " + signed_decimal(lane + 1) + ".")
-      and result.ends_with(" all " + color.name + " in " + moves(route.size) + ".")
+      and result.ends_with(" all {color.name} in {moves(route.size)}.")
   }
 
   match advice {
@@ -65,6 +65,8 @@ pub fn hint(advice: Advice) -> Text {
 pub fn verdict(finding: Finding) -> Text {
   claim (result == "Impossible") == (finding is :impossible)
   claim (result == "Undecided") == (finding is :undecided(_))
+  claim (result == "No route found") == (finding is :ran_out(_))
+  claim if finding.route() is some(route) { result == moves(route.size) }
 
   match finding {
     :impossible => "Impossible"
@@ -76,6 +78,35 @@ pub fn verdict(finding: Finding) -> Text {
 
 // The grounds for a verdict.
 pub fn reason(finding: Finding, street: Street, color: Color) -> Text {
+  claim result.ends_with("No route is shorter.")
+    == (finding is :shortest(route) and not route.is_empty())
+  claim if finding is :reachable(_, _) { result.contains("The shortest route is undecided") }
+  claim if finding is :undecided(_) { result.contains("the search gave up") }
+
+  // The lanes are the route's, in its order, and are numbered from 1 as their signs are.
+  claim if finding.route() is some(route) and not route.is_empty() {
+    result.starts_with("Advance " + route.map(it => signed_decimal(it + 1)).join(", ") + ". ")
+  }
+
+  // Each figure is the one that was found.
+  claim match finding {
+    :reachable(_, fewest) | :undecided(fewest) => result.ends_with(" at least {moves(fewest)}.")
+    :ran_out(seen) => if any it: Color { street.count(it) > 0 } {
+      result.ends_with(" ({seen.with_commas()} in all).")
+    }
+    :impossible => {
+      (one, other) = color.others()
+      result.starts_with("{one.title}'s remainder is {street.count(one) % 3} and ")
+        and result.contains(" and {other.name}'s is {street.count(other) % 3},")
+    }
+    :shortest(_) => true
+  }
+
+  // Nobody is told to stop looking for a shorter route while there is one.
+  claim if finding.is_true_of(street, color) and result.ends_with("No route is shorter.") {
+    finding.route() is some(route) and has_no_route_under(street, color, route.size)
+  }
+
   match finding {
     :impossible => {
       (one, other) = color.others()
