@@ -33,7 +33,7 @@ pub view Findings(street: Street) {
     <h3>"Which color can win?"</h3>
     <ul>
       for color in Color.all {
-        <Entry street={street} color={color} finding={examination.finding(color)}/>
+        <Entry street={street} color={color} finding={examination.finding(street, color)}/>
       }
     </ul>
   </section>
