@@ -6,10 +6,20 @@ import ./color { Color }
 import ./route { end_of, has_no_route }
 import ./street { Street }
 
-pub fn remainder(street: Street, color: Color) -> Int { street.count(color) % 3 }
+pub fn remainder(street: Street, color: Color) -> Int {
+  claim 0 <= result < 3 and (street.count(color) - result) % 3 == 0
+
+  street.count(color) % 3
+}
 
 // Whether the remainders prove that the street can never be all this color.
 pub fn rule_out(street: Street, color: Color) -> Bool {
+  claim result == any one: Color {
+    any other: Color {
+      one != color and other != color and (street.count(one) - street.count(other)) % 3 != 0
+    }
+  }
+
   (first, second) = color.others()
   remainder(street, first) != remainder(street, second)
 }

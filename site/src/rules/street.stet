@@ -23,6 +23,14 @@ pub data Pair { column: Int, neighbor: Int, color: Color }
 
 // Returns none unless there's a fit number of lanes, and they all have one fit length.
 pub fn Street.of(take lanes: List<Lane>) -> Street? {
+  claim (result is not none)
+    == (2 <= lanes.size <= 5
+      and (every lane in lanes {
+        3 <= lane.spots.size <= 8 and lane.spots.size == lanes[0].spots.size
+      }))
+
+  claim if result is some(street) { street.lanes == lanes }
+
   length = (try lanes.first()).spots.size
   if not (min_lanes <= lanes.size <= max_lanes and min_length <= length <= max_length) {
     return none
@@ -41,14 +49,23 @@ pub fn Street.at(self, lane: Int, column: Int) -> Color? {
   if @has_lane(lane) { @lanes[lane].spots[column] } else { none }
 }
 
+spec fn Street.has_umbrella(self, color: Color) -> Bool {
+  any lane in @lanes {
+    any spot in lane.spots { spot == color }
+  }
+}
+
 pub fn Street.count(self, color: Color) -> Int {
   claim result >= 0
+  claim (result > 0) == @has_umbrella(color)
 
   @lanes.sum(lane => lane.spots.count(spot => spot == color))
 }
 
 // Whether there are umbrellas, and all of them are this color.
 pub fn Street.is_all(self, color: Color) -> Bool {
+  claim result == every it: Color { @has_umbrella(it) == (it == color) }
+
   (first, second) = color.others()
   @count(color) > 0 and @count(first) == 0 and @count(second) == 0
 }
@@ -63,6 +80,8 @@ pub fn Street.matching_color(self) -> Color? {
 // The column from which a lane's next step brings a walker to `column`.
 pub fn Street.column_behind(self, lane: Int, column: Int) -> Int {
   require @has_lane(lane), 0 <= column < @length
+  claim 0 <= result < @length
+  claim column == (result + if @lanes[lane].heading is :east { 1 } else { -1 }).floor_mod(@length)
 
   match @lanes[lane].heading {
     :east => if column == 0 { @length - 1 } else { column - 1 }
