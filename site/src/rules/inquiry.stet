@@ -2,7 +2,7 @@
 // that the page can go on drawing.
 import ./color { Color }
 import ./remainders
-import ./route { has_no_route, has_no_route_under, solves }
+import ./route { has_arrangements_in_all, has_no_route, has_no_route_under, solves }
 import ./scout { Scout }
 import ./street { Street }
 import ./survey { Survey, nothing_is_nearer }
@@ -21,11 +21,13 @@ pub type Finding =
 // Everything that a finding tells the player.
 pub spec fn Finding.is_true_of(self, street: Street, color: Color) -> Bool {
   (self is :impossible) == remainders.rule_out(street, color) and match self {
-    :impossible | :ran_out(_) => has_no_route(street, color)
+    :impossible => has_no_route(street, color)
+    :ran_out(seen) => has_no_route(street, color) and has_arrangements_in_all(street, seen)
     :shortest(route) =>
       solves(street, route, color) and has_no_route_under(street, color, route.size)
-    :reachable(route, fewest) =>
-      solves(street, route, color) and has_no_route_under(street, color, fewest)
+    :reachable(route, fewest) => solves(street, route, color)
+      and has_no_route_under(street, color, fewest)
+      and fewest < route.size
     :undecided(fewest) => has_no_route_under(street, color, fewest)
   }
 }

@@ -1,3 +1,5 @@
+import ./model
+import ./notation
 import ./route { follow }
 import ./samples { Seed, sample_street, street_of }
 
@@ -44,5 +46,22 @@ test "a search that's cut short never contradicts a whole one" (seed: Seed, colo
       expect whole is :shortest(best) and fewest <= best.size <= route.size
     :undecided(fewest) =>
       expect whole is :ran_out(_) or (whole is :shortest(best) and fewest <= best.size)
+  }
+}
+
+test "every finding agrees with a plain model" (seed: Seed) {
+  set_time_limit(2m)
+  street = sample_street(seed, max_lanes: 3, max_length: 3)
+  code = notation.write(street)
+  moves_to = model.arrangements(code)
+  for color in Color.all {
+    finding = examine(street, color)
+    if model.is_ruled_out(code, color.name[0]) {
+      expect finding == :impossible
+    } else if model.fewest_moves(moves_to, color.name[0]) is some(fewest) {
+      expect finding is :shortest(route) and route.size == fewest
+    } else {
+      expect finding == :ran_out(moves_to.size)
+    }
   }
 }

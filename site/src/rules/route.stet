@@ -51,3 +51,25 @@ pub spec fn has_no_route_under(start: Street, color: Color, moves: Int) -> Bool 
 pub spec fn has_no_route(start: Street, color: Color) -> Bool {
   every route: List<Int> { not end_of(start, route).is_all(color) }
 }
+
+pub spec fn leads_to(start: Street, street: Street, moves: Int) -> Bool {
+  opaque
+
+  any route: List<Int> { route.size == moves and end_of(start, route) == street }
+}
+
+// In these two, a map's keys are the arrangements that are counted, so none is counted twice.
+pub spec fn has_arrangements_within(start: Street, count: Int, limit: Int) -> Bool {
+  any seen: Map<Street, Int> {
+    seen.size >= count
+      and (every street, moves in seen { moves <= limit and leads_to(start, street, moves) })
+  }
+}
+
+pub spec fn has_arrangements_in_all(start: Street, count: Int) -> Bool {
+  any seen: Map<Street, Int> {
+    seen.size == count
+      and (every street, moves in seen { leads_to(start, street, moves) })
+      and (every route: List<Int> { seen.has(end_of(start, route)) })
+  }
+}

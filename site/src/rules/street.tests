@@ -1,3 +1,4 @@
+import ./model { plain_move }
 import ./notation
 import ./samples { Seed, sample_street, street_of }
 
@@ -34,27 +35,6 @@ test "a street matches only if it has umbrellas, all of one color" {
   expect street_of("Eb__-E_bb").matching_color() == :blue
   expect street_of("Eb__-E_by").matching_color() is none
   expect street_of("E___-E___").matching_color() is none
-}
-
-// The move, worked out again on the letters of a street's code.
-fn plain_move(code: Str, lane: Int) -> Text {
-  var rows = code.split('-').list().map(row => concat([row]))
-  walkers = copy rows[lane][1..]
-  length = walkers.size
-  step = if rows[lane][0] == 'E' { 1 } else { length - 1 }
-  for from, walker in walkers { rows[lane][1 + (from + step) % length] = walker }
-  for column in 1..=length {
-    for side in [lane - 1, lane + 1] {
-      if side < 0 or side == rows.size { continue }
-      unused = "ryb".bytes.filter(it => it != rows[lane][column] and it != rows[side][column])
-      if unused.size != 1 { continue }
-      rows[lane][column] = unused[0]
-      rows[side][column] = unused[0]
-      break
-    }
-  }
-
-  rows.map(row => row.utf8_lossy()).join("-")
 }
 
 test "every move agrees with a plain model" (seed: Seed) {

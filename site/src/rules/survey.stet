@@ -1,7 +1,10 @@
 // The exact search. It tries every route of one move, then every route of two, and so on, so the
 // first that it finds is a shortest one.
 import ./color { Color }
-import ./route { Trail, end_of, has_no_route, has_no_route_under, solves }
+import ./route {
+  Trail, end_of, has_arrangements_in_all, has_arrangements_within, has_no_route, has_no_route_under,
+  leads_to, solves,
+}
 import ./street { Street }
 
 pub type Step = found(route: List<Int>) | exhausted | unfinished
@@ -19,6 +22,7 @@ pub type Survey {
 }
   claim @depth >= 0 and @depths.get(@start) == 0
   claim every street, moves in @depths { moves <= @depth + 1 and not street.is_all(@color) }
+  claim every street, moves in @depths { leads_to(@start, street, moves) }
   claim every trail in @layer { trail.is_from(@start) and trail.route.size == @depth }
   claim every trail in @next_layer { trail.is_from(@start) and trail.route.size == @depth + 1 }
   // Each street that has been seen is waiting its turn, or else all its moves have been tried.
@@ -43,7 +47,11 @@ pub fn Survey.new(start: Street, color: Color) -> Survey {
   Survey { start, color, depth: 0, depths, layer: [Trail { street: start }], next_layer: [] }
 }
 
-pub fn Survey.seen_count(self) -> Int { @depths.size }
+pub fn Survey.seen_count(self) -> Int {
+  claim has_arrangements_within(@start, result, @depth + 1)
+
+  @depths.size
+}
 
 // Tries every move from one more street.
 pub fn Survey.step(edit self) -> Step {
@@ -51,7 +59,7 @@ pub fn Survey.step(edit self) -> Step {
   claim match result {
     :found(route) =>
       solves(@start, route, @color) and has_no_route_under(@start, @color, route.size)
-    :exhausted => has_no_route(@start, @color)
+    :exhausted => has_no_route(@start, @color) and has_arrangements_in_all(@start, @seen_count())
     :unfinished => true
   }
 
@@ -60,6 +68,12 @@ pub fn Survey.step(edit self) -> Step {
   // The street stays in its layer until the end, so that an early return loses nothing.
   trail = copy (@layer.last() else return @go_deeper())
   for lane in 0..trail.street.lanes.size {
+    // What has been seen stays seen, and each move that has been tried leads to some of it.
+    invariant every street, moves in old @depths { @depths.get(street) == moves }
+    invariant every tried in 0..lane {
+      is_within(@depths, trail.street.advanced(tried), @depth + 1)
+    }
+
     next = trail.extended(lane)
     if @depths.has(next.street) { continue }
     if next.street.is_all(@color) { return :found(next.route) }
@@ -75,9 +89,7 @@ fn Survey.go_deeper(edit self) -> Step {
   require @layer.is_empty()
 
   if @next_layer.is_empty() {
-    prove every route: List<Int> { not end_of(@start, route).is_all(@color) } by {
-      has_seen(self, route)
-    }
+    prove every route: List<Int> { @depths.has(end_of(@start, route)) } by { has_seen(self, route) }
 
     return :exhausted
   }
