@@ -2,8 +2,10 @@
 // that the page can go on drawing.
 import ./color { Color }
 import ./remainders
-import ./route { has_arrangements_in_all, has_no_route, has_no_route_under, solves }
-import ./scout { Scout }
+import ./route {
+  has_arrangements_in_all, has_arrangements_within, has_no_route, has_no_route_under, solves,
+}
+import ./scout { Scout, after_steps, finds_nothing }
 import ./street { Street }
 import ./survey { Survey, nothing_is_nearer }
 
@@ -32,6 +34,17 @@ pub spec fn Finding.is_true_of(self, street: Street, color: Color) -> Bool {
   }
 }
 
+// The survey gives up only once it has seen its fill of arrangements, all within `fewest` moves. So
+// that figure isn't needlessly low either. And the scout gives up only when it can go no further.
+pub spec fn Finding.took_full_effort(self, street: Street, color: Color, limits: Limits) -> Bool {
+  match self {
+    :reachable(_, fewest) => has_arrangements_within(street, limits.survey_size, fewest)
+    :undecided(fewest) => has_arrangements_within(street, limits.survey_size, fewest)
+      and finds_nothing(street, color, limits.scout_width, limits.scout_depth)
+    :impossible | :shortest(_) | :ran_out(_) => true
+  }
+}
+
 pub fn Finding.route(self) -> List<Int>? {
   claim (result is none) == (self is :impossible | :ran_out(_) | :undecided(_))
 
@@ -52,7 +65,7 @@ type Stage = surveying(Survey) | scouting(Scout, fewest: Int) | finished(Finding
 pub type Inquiry {
   pub readonly street: Street,
   pub readonly color: Color,
-  limits: Limits,
+  pub readonly limits: Limits,
   stage: Stage,
 }
   claim match @stage {
@@ -63,11 +76,14 @@ pub type Inquiry {
       and scout.color == @color
       and not remainders.rule_out(@street, @color)
       and has_no_route_under(@street, @color, fewest)
-    :finished(finding) => finding.is_true_of(@street, @color)
+      and has_arrangements_within(@street, @limits.survey_size, fewest)
+      and identical(after_steps(@street, @color, @limits.scout_width, scout.depth), some(scout))
+    :finished(finding) =>
+      finding.is_true_of(@street, @color) and finding.took_full_effort(@street, @color, @limits)
   }
 
 pub fn Inquiry.new(street: Street, color: Color, limits: Limits = Limits {}) -> Inquiry {
-  claim result.street == street and result.color == color
+  claim result.street == street and result.color == color and result.limits == limits
 
   stage: Stage = if remainders.rule_out(street, color) {
     proof remainders.a_ruled_out_color_has_no_route(street, color)
@@ -83,8 +99,9 @@ pub fn Inquiry.new(street: Street, color: Color, limits: Limits = Limits {}) -> 
 
 // Does a little more of the work, and returns the finding once there is one.
 pub fn Inquiry.work(edit self) -> Finding? {
-  claim @street == old @street and @color == old @color
+  claim @street == old @street and @color == old @color and @limits == old @limits
   claim if result is some(finding) { finding.is_true_of(@street, @color) }
+  claim if result is some(finding) { finding.took_full_effort(@street, @color, @limits) }
 
   next = match edit @stage {
     :surveying(survey) => survey_on(edit survey, @limits)
@@ -115,12 +132,24 @@ fn survey_on(edit survey: Survey, limits: Limits) -> Stage? {
 }
 
 fn scout_on(edit scout: Scout, fewest: Int, limits: Limits) -> Stage? {
+  proved require identical(
+    after_steps(scout.start, scout.color, limits.scout_width, scout.depth),
+    some(scout),
+  )
+  claim if result is some(:finished(:undecided(_))) {
+    finds_nothing(scout.start, scout.color, limits.scout_width, limits.scout_depth)
+  }
+
   if scout.step(limits.scout_width) is some(route) {
     return :finished(
       if route.size <= fewest { :shortest(route) } else { :reachable(route, fewest) }
     )
   }
 
+  prove identical(
+    after_steps(scout.start, scout.color, limits.scout_width, scout.depth),
+    some(scout),
+  )
   if scout.is_stuck() or scout.depth >= limits.scout_depth { return :finished(:undecided(fewest)) }
   none
 }
