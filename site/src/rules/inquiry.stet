@@ -97,11 +97,27 @@ pub fn Inquiry.new(street: Street, color: Color, limits: Limits = Limits {}) -> 
   Inquiry { street, color, limits, stage }
 }
 
+// No more calls of `work` than this are left before there's a finding.
+pub spec fn Inquiry.work_left(self) -> Int {
+  claim result >= 0
+
+  match @stage {
+    :surveying(survey) =>
+      2 + max(0, @limits.scout_depth) + max(0, survey.steps_left(@limits.survey_size))
+    :scouting(scout, _) => 1 + max(0, @limits.scout_depth - scout.depth)
+    :finished(_) => 0
+  }
+}
+
 // Does a little more of the work, and returns the finding once there is one.
 pub fn Inquiry.work(edit self) -> Finding? {
   claim @street == old @street and @color == old @color and @limits == old @limits
   claim if result is some(finding) { finding.is_true_of(@street, @color) }
   claim if result is some(finding) { finding.took_full_effort(@street, @color, @limits) }
+
+  // So an inquiry always comes to a finding.
+  claim terminates
+  claim result is not none or @work_left() < old @work_left()
 
   next = match edit @stage {
     :surveying(survey) => survey_on(edit survey, @limits)

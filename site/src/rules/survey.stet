@@ -53,6 +53,12 @@ pub fn Survey.seen_count(self) -> Int {
   @depths.size
 }
 
+// No more steps than this are left before the survey has seen `size` streets. A street counts three
+// until it's seen, two while it's in the next layer, and one in this layer.
+pub spec fn Survey.steps_left(self, size: Int) -> Int {
+  3 * (size - @depths.size) + 2 * @next_layer.size + @layer.size
+}
+
 // Tries every move from one more street.
 pub fn Survey.step(edit self) -> Step {
   claim @start == old @start and @color == old @color
@@ -60,7 +66,7 @@ pub fn Survey.step(edit self) -> Step {
     :found(route) =>
       solves(@start, route, @color) and has_no_route_under(@start, @color, route.size)
     :exhausted => has_no_route(@start, @color) and has_arrangements_in_all(@start, @seen_count())
-    :unfinished => true
+    :unfinished => every size: Int { @steps_left(size) < (old self).steps_left(size) }
   }
 
   prove has_no_route_under(@start, @color, @depth + 1) by { nothing_is_nearer(self) }
