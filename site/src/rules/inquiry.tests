@@ -34,6 +34,11 @@ test "when both searches give up, the color is undecided" {
   expect examine(street, :blue, limits: limits) == :undecided(4)
 }
 
+test "a scout with nowhere to go leaves the color undecided, and not run out" {
+  limits = Limits { survey_size: 2 }
+  expect examine(street_of("Er__-E___-E_y_"), :blue, limits: limits) == :undecided(1)
+}
+
 test "a search that's cut short never contradicts a whole one" (seed: Seed, color: Color) {
   street = sample_street(seed, max_lanes: 2, max_length: 4)
   whole = examine(street, color)
@@ -64,4 +69,52 @@ test "every finding agrees with a plain model" (seed: Seed) {
       expect finding == :ran_out(moves_to.size)
     }
   }
+}
+
+// The rest run at the page's own limits, on streets that were picked for being close to them.
+
+test "the survey settles a street with nearly 40,000 arrangements" {
+  set_time_limit(2m)
+  code = "Wb_yy-E__yb-Wbb_b"
+  moves_to = model.arrangements(code)
+  expect moves_to.size == 38_792 and model.fewest_moves(moves_to, 'b') is none
+  expect examine(street_of(code), :blue) == :ran_out(38_792)
+}
+
+test "a long route can still be known to be the shortest" {
+  set_time_limit(2m)
+  code = "E_r____r_-Eyry___bb"
+  expect model.fewest_moves(model.arrangements(code, within: 18), 'r') == 18
+  expect examine(street_of(code), :red) is :shortest(route)
+    and route.size == 18
+    and model.wins(code, route, 'r')
+}
+
+test "the least that a route takes is as far as 40,000 arrangements reach" {
+  set_time_limit(2m)
+  code = "Wyrby__b-E_bby_yb-Wrybrr_r"
+  moves_to = model.arrangements(code, within: 10)
+  expect moves_to.count((_, moves) => moves < 10) < 40_000 <= moves_to.size
+  expect model.fewest_moves(moves_to, 'b') is none
+  expect examine(street_of(code), :blue) == :undecided(10)
+}
+
+// The next two depend on which streets the scout finds promising. A better scout needs new streets.
+test "the scout finds a route of 80 moves" {
+  set_time_limit(2m)
+  (code, color): (Text, Color) = each(
+    ("Ey_y_b_y_-Wr___bbyr-Err__ry__", Color.blue),
+    ("Eb_brb___-E__y_bry_-E_ry__rrb-Wryr__yy_-E__yb___b", Color.yellow),
+  )
+
+  expect examine(street_of(code), color) is :reachable(route, _)
+    and route.size == 80
+    and model.wins(code, route, color.name[0])
+}
+
+test "a route of 81 moves is out of reach, and the color is then undecided" {
+  set_time_limit(2m)
+  street = street_of("Ebybbb-Wyb__r-Wyryb_-E___b_")
+  expect examine(street, :red) == :undecided(9)
+  expect examine(street, :red, limits: Limits { scout_depth: 81 }).route()?.size == 81
 }

@@ -32,12 +32,19 @@ pub fn is_won(code: Str, color: u8) -> Bool {
   "ryb".bytes.all(it => (tally(code, it) > 0) == (it == color))
 }
 
+pub fn wins(start: Str, route: [Int], color: u8) -> Bool {
+  var code: Text = start
+  for lane in route { code = plain_move(code, lane) }
+  is_won(code, color)
+}
+
 // Every arrangement that a street leads to, nearest first, with the moves that it takes.
-pub fn arrangements(start: Str) -> Map<Text, Int> {
+pub fn arrangements(start: Str, within: Int? = none) -> Map<Text, Int> {
   var moves_to = Map<Text, Int>(), waiting = Deque<Text>()
   moves_to[start] = 0
   waiting.push_back(start)
   while waiting.pop_front() is some(code) {
+    if moves_to[code] == within { break }
     for lane in 0..=tally(code, '-') {
       next = plain_move(code, lane)
       if moves_to.has(next) { continue }
