@@ -1,5 +1,5 @@
-import test_tabs { BrowserTab, becomes_true, css, open_blank_tab, wait }
-import ./helpers { score }
+import test_tabs { BrowserTab, css, open_blank_tab, wait }
+import ./helpers { reasons, score, verdicts }
 
 with test_tabs
 
@@ -10,13 +10,6 @@ fn open_draft(code: Str) -> BrowserTab {
   tab.set_frame_rate(2)
   tab
 }
-
-fn verdicts(tab: BrowserTab) -> List<Text> {
-  expect becomes_true(30s, () => not tab.is_visible("Searching…"))
-  tab.texts(css(".verdict"))
-}
-
-fn reasons(tab: BrowserTab) -> List<Text> { tab.texts(css(".reason")) }
 
 test "each color gets its own shortest route" {
   expect verdicts(open_draft("Wyy___-E_brr_-E_b___")) == ["4 moves", "7 moves", "5 moves"]

@@ -1,5 +1,5 @@
 // What the page tests share.
-import test_tabs { BoundingBox, BrowserTab, TestColor, css, open_blank_tab, wait }
+import test_tabs { BoundingBox, BrowserTab, TestColor, becomes_true, css, open_blank_tab, wait }
 
 // A few frames a second are enough for a test, and far quicker to paint.
 pub fn open_page(address: Str) -> BrowserTab {
@@ -17,6 +17,19 @@ pub fn play(tab: BrowserTab, lanes: [Int]) {
 pub fn score(tab: BrowserTab) -> List<Text> { tab.texts(css(".score div")) }
 
 pub fn heading(tab: BrowserTab) -> Text { tab.texts(css(".briefing h2")).join("") }
+
+pub fn ask_for_hint(tab: BrowserTab) -> Text {
+  tab.click("Hint")
+  expect becomes_true(30s, () => not tab.is_visible("Looking for a way…"))
+  tab.texts(css(".hint")).join("")
+}
+
+pub fn verdicts(tab: BrowserTab) -> List<Text> {
+  expect becomes_true(30s, () => not tab.is_visible("Searching…"))
+  tab.texts(css(".verdict"))
+}
+
+pub fn reasons(tab: BrowserTab) -> List<Text> { tab.texts(css(".reason")) }
 
 // The letters of the spots as they're painted once any move has played out, as in "r_y-_b_".
 pub fn painted(tab: BrowserTab, lanes: Int, length: Int) -> Text {

@@ -1,13 +1,7 @@
-import test_tabs { BrowserTab, becomes_true, css, wait }
-import ./helpers { letter_at, open_page, play }
+import test_tabs { css, wait }
+import ./helpers { ask_for_hint, letter_at, open_page, play }
 
 with test_tabs
-
-fn ask_for_hint(tab: BrowserTab) -> Text {
-  tab.click("Hint")
-  expect becomes_true(30s, () => not tab.is_visible("Looking for a way…"))
-  tab.texts(css(".hint")).join("")
-}
 
 test "following the hints wins at par, and each goes once its move is made" {
   tab = open_page("/?puzzle=4")
@@ -39,6 +33,33 @@ test "a hint doesn't come back with Undo, or follow the player to another puzzle
   tab.click("Puzzle 2: Mind the Gap")
   expect not tab.is_visible(css(".hint"))
   expect ask_for_hint(tab) == "Advance lane 2. That leads to all yellow in 2 moves."
+}
+
+test "a remembered hint is for the street that it's shown on, off the route and back on it" {
+  tab = open_page("/?street=Er___-E___y")
+  play(tab, [1])
+  expect ask_for_hint(tab).ends_with("all blue in 2 moves.")
+  tab.click("Undo")
+  expect ask_for_hint(tab) == "Advance lane 2. That leads to all blue in 1 move."
+
+  // The same spots, with the lanes walking the other way.
+  tab.click("Examine or change it")
+  for control in ["Turn lane 1 about", "Turn lane 2 about", "Play this street"] {
+    tab.click(control)
+  }
+
+  expect ask_for_hint(tab) == "Advance lane 1. That leads to all blue in 1 move."
+}
+
+test "a move drops the search for a hint, and the next hint is for the new street" {
+  set_time_limit(2m)
+  tab = open_page("/?puzzle=12")
+  tab.click("Hint")
+  expect tab.is_visible("Looking for a way…")
+  play(tab, [5])
+  wait(5s)
+  expect not tab.is_visible(css(".hint"))
+  expect ask_for_hint(tab).ends_with("all yellow in 6 moves.")
 }
 
 test "a hint says impossible only when the remainders do" {
