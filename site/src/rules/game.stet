@@ -1,4 +1,5 @@
 // One attempt at a street.
+import ./color { Color }
 import ./route { end_of, follow }
 import ./street { Street }
 
@@ -17,7 +18,11 @@ pub fn Game.new(start: Street) -> Game {
   Game { start, moves: [], street: start }
 }
 
-pub fn Game.is_won(self) -> Bool { @street.matching_color() is not none }
+pub fn Game.is_won(self) -> Bool {
+  claim result == any color: Color { @street.is_all(color) }
+
+  @street.matching_color() is not none
+}
 
 // Returns false if there's no such lane, or if the street matches already.
 pub fn Game.advance(edit self, lane: Int) -> Bool {

@@ -6,6 +6,22 @@ import ./street { Heading, Lane, Street }
 
 // Paints a spot, or clears it if it has that color already.
 pub fn dabbed(start: Street, lane: Int, column: Int, brush: Color?) -> Street {
+  require start.has_lane(lane), 0 <= column < start.length
+  claim result.has_shape_of(start)
+  claim every row in 0..start.lanes.size {
+    every spot in 0..start.length {
+      before = start.at(row, spot)
+      result.at(row, spot)
+        == if row != lane or spot != column {
+          before
+        } else if before == brush {
+          none
+        } else {
+          brush
+        }
+    }
+  }
+
   var next = copy start
   next.put(lane, column, if start.at(lane, column) == brush { none } else { brush })
   next
@@ -20,6 +36,13 @@ fn rebuilt(take lanes: List<Lane>) -> Street {
 }
 
 pub fn turned_about(start: Street, lane: Int) -> Street {
+  require start.has_lane(lane)
+  claim result.lanes.size == start.lanes.size
+  claim every row, before in start.lanes {
+    result.lanes[row].spots == before.spots
+      and (result.lanes[row].heading != before.heading) == (row == lane)
+  }
+
   var lanes = copy start.lanes
   lanes[lane].heading = opposite(lanes[lane].heading)
   rebuilt(lanes)
@@ -31,6 +54,21 @@ pub fn emptied(start: Street) -> Street {
 
 // Adds or drops lanes at the bottom and spots at the right. It's none if no street is that size.
 pub fn resized(start: Street, lane_count: Size, length: Size) -> Street? {
+  claim (result is not none) == (2 <= lane_count <= 5 and 3 <= length <= 8)
+
+  // All that still fits is kept, and the new spots are gaps.
+  claim if result is some(street) {
+    street.lanes.size == lane_count
+      and street.length == length
+      and (every row in 0..lane_count {
+        (not start.has_lane(row) or street.lanes[row].heading == start.lanes[row].heading)
+          and (every column in 0..length {
+            street.at(row, column)
+              == if column < start.length { start.at(row, column) } else { none }
+          })
+      })
+  }
+
   var lanes = List<Lane>()
   for row in 0..lane_count {
     heading = if start.has_lane(row) {
