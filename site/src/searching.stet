@@ -4,15 +4,13 @@ import ./rules/color { Color }
 import ./rules/inquiry { Finding, Inquiry, Limits }
 import ./rules/street { Street }
 
+// README.md's figures. They're apart from the limits that the code uses, so that cutting those
+// breaks a claim.
+const promised_limits = Limits { survey_size: 40_000, scout_depth: 80, scout_width: 250 }
+
 pub fn examine(street: Street, color: Color) -> Finding {
   claim result.is_true_of(street, color)
-
-  // These are the figures that README.md promises.
-  claim result.took_full_effort(street, color, Limits {
-    survey_size: 40_000,
-    scout_depth: 80,
-    scout_width: 250,
-  })
+  claim result.took_full_effort(street, color, promised_limits)
 
   var inquiry = Inquiry(street, color)
   loop {
@@ -24,6 +22,13 @@ pub fn examine(street: Street, color: Color) -> Finding {
 // Examines every color, to find the best thing to tell a player.
 pub fn find_advice(street: Street) -> Advice {
   claim result.is_true_of(street)
+  claim if result is :undecided {
+    any report: Report {
+      report.finding is :undecided(_)
+        and report.finding.is_true_of(street, report.color)
+        and report.finding.took_full_effort(street, report.color, promised_limits)
+    }
+  }
 
   var reports = List<Report>()
   for color in Color.all {

@@ -23,6 +23,13 @@ pub spec fn wins_within(hint: Advice?, moves: Int) -> Bool {
   hint is some(:follow(_, route)) and route.size <= moves
 }
 
+// Whether each street that had a route still has one, which is no longer.
+spec fn keeps_promises(before: Map<Street, Advice>, after: Map<Street, Advice>) -> Bool {
+  every street, hint in before {
+    if hint is :follow(_, route) { wins_within(after.get(street), route.size) }
+  }
+}
+
 pub fn HintBook.new() -> HintBook { HintBook {} }
 
 pub fn HintBook.get(self, street: Street) -> Advice? {
@@ -38,6 +45,8 @@ pub fn HintBook.remember(edit self, start: Street, answer: Advice) {
     else => @get(start) == (old @get(start) else answer)
   }
 
+  claim keeps_promises(old @hints, @hints)
+
   if answer is :follow(color, route) {
     @remember_route(start, color, route)
   } else if not @hints.has(start) {
@@ -49,6 +58,7 @@ pub fn HintBook.remember(edit self, start: Street, answer: Advice) {
 fn HintBook.remember_route(edit self, street: Street, color: Color, route: [Int]) {
   proved require solves(street, route, color)
   claim wins_within(@hints.get(street), route.size)
+  claim keeps_promises(old @hints, @hints)
 
   if route.first() is some(lane) {
     proof first_move_leaves_the_rest(street, route)
