@@ -99,3 +99,17 @@ test "a street can still be laid out when the browser won't save it" {
   tab.click("Lane 1, spot 3")
   expect tab.texts(css(".count"))[0] == "4 red, remainder 1"
 }
+
+test "someone's own street outlasts a look at a friend's, in a tab that's then closed" {
+  set_time_limit(2m)
+  tab = open_page(workshop)
+  tab.click("Lane 1, spot 1")
+  friends = open_page("/?street=Er__-W_b_")
+  friends.click("Examine or change it")
+  friends.close()
+
+  tab.reload()
+  expect draft(tab) == "Er__-W_b_"
+  tab.click("Bring back street 1")
+  expect draft(tab) == "Erb_r_-Wr_y__-E_y_b_"
+}
