@@ -1,0 +1,48 @@
+import json
+import random
+import test_tabs { BrowserTab, css }
+import ./helpers { open_page }
+import ./rules/samples { sample_street }
+
+with test_tabs
+
+fn saved_draft(tab: BrowserTab) -> Text? { json.try_decode<Text>(try tab.stored(:local, "draft")) }
+
+fn offered_count(tab: BrowserTab) -> Int { tab.count(css("[aria-label^='Bring back']")) }
+
+test "whatever happens next, a street that another took the place of can be brought back" {
+  set_time_limit(5m)
+  var dice = random.new(each(u32(1), u32(2))), displaced = Set<Text>()
+  var tab = open_page("/?workshop=open")
+  tab.click("Lane 1, spot 1")
+  for _ in 0..24 {
+    before = saved_draft(tab) else panic("no draft is saved")
+    match dice.below(6) {
+      0 | 1 => {
+        other = open_page(
+          "/?street={notation.write(sample_street(u32(dice.below(50)), max_lanes: 2, max_length: 3))}"
+        )
+        other.click("Examine or change it")
+        if saved_draft(other) != before { displaced.add(before) }
+        if dice.below(2) == 0 { other.close() } else { replace(edit tab, other).close() }
+      }
+      2 => if offered_count(tab) > 0 {
+        tab.click("Bring back street {1 + dice.below(offered_count(tab))}")
+        if saved_draft(tab) != before { displaced.add(before) }
+      }
+      3 => tab.click("Lane 2, spot {1 + dice.below(3)}")
+      4 => tab.press("z")
+      else => tab.reload()
+    }
+  }
+
+  tab.reload()
+  expect displaced.size >= 4 and offered_count(tab) == displaced.size
+  var brought_back = Set<Text>()
+  for number in 1..=displaced.size {
+    tab.click("Bring back street {number}")
+    brought_back.add(saved_draft(tab) else panic("no draft is saved"))
+  }
+
+  for code in displaced { expect brought_back.has(code) }
+}
