@@ -1,4 +1,5 @@
 // The street that's being laid out, which the browser keeps.
+import json { Json }
 import router
 import storage
 import extra/undo
@@ -18,6 +19,14 @@ live saved_code = storage.slot("draft", Text(""), on.outside_change: @history.cl
 pub live draft = notation.parse(@saved_code.value) else sample
 pub live can_undo = @history.can_undo()
 
+// The drafts whose place another street has taken, oldest first. None is ever dropped, since Undo's
+// history ends with its tab, and this may be the only copy.
+data Shelf { codes: List<Text> = [] }
+Shelf is Json
+
+live shelf = storage.slot("set_aside", Shelf {})
+pub live set_aside = @shelf.value.codes.filter_map(code => notation.parse(code))
+
 // What a press puts in a spot, where none is a gap.
 pub var brush: Color? = :red
 
@@ -35,9 +44,18 @@ pub fn clear() { revise(layout.emptied(@draft)) }
 
 pub fn shuffle() { revise(layout.shuffled(@draft, u32(Random.below(1 << 30)))) }
 
-// Takes a street to the workshop. Undo brings back the draft that it replaces.
-pub fn adopt(street: Street) {
+// Makes a street the draft, and sets aside the one that was there, unless nobody has touched it.
+pub fn switch_to(street: Street) {
+  if street != @draft and @saved_code.found is some(code) {
+    @shelf.change(it => if not it.codes.has(code) { it.codes.push(code) })
+  }
+
   revise(street)
+}
+
+// Takes a street to the workshop.
+pub fn adopt(street: Street) {
+  switch_to(street)
   router.push(address.workshop)
 }
 

@@ -46,3 +46,13 @@ test "whatever happens next, a street that another took the place of can be brou
 
   for code in displaced { expect brought_back.has(code) }
 }
+
+test "nothing is set aside for the untouched sample, or for a street that's the draft already" {
+  set_time_limit(2m)
+  tab = open_page("/?street=Er__-W_b_")
+  for control in ["Examine or change it", "Play this street", "Examine or change it"] {
+    tab.click(control)
+  }
+
+  expect offered_count(tab) == 0 and saved_draft(tab) == "Er__-W_b_"
+}

@@ -42,14 +42,14 @@ a:hover {
   width: 22px;
 }
 
-.thumbnail {
+a > :global(svg) {
   flex: 1;
   min-width: 0;
   height: 40px;
   opacity: 0.7;
 }
 
-a:is(:hover, [aria-current]) .thumbnail {
+a:is(:hover, [aria-current]) > :global(svg) {
   opacity: 1;
 }
 
@@ -80,7 +80,7 @@ a[aria-current] {
     height: 40px;
   }
 
-  .thumbnail {
+  a > :global(svg) {
     display: none;
   }
 }

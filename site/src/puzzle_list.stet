@@ -4,7 +4,7 @@ import ./playing
 import ./progress
 import ./rules/level { Level }
 import ./rules/puzzles { Puzzle }
-import ./rules/street { Street }
+import ./thumbnail { Thumbnail }
 
 pub view PuzzleList() {
   <nav aria-label="Puzzles">
@@ -38,23 +38,4 @@ view PuzzleLink(index: Int, puzzle: Puzzle) {
     </span>
     <Thumbnail street={puzzle.street}/>
   </a>
-}
-
-// The street is centered in a box that the largest puzzle fills.
-view Thumbnail(street: Street) {
-  live left = F64(street.length - 7) / 2.0
-  live top = F64(street.lanes.size - 5) / 2.0
-
-  <svg class="thumbnail" viewBox="{@left} {@top} 7 5" aria-hidden="true">
-    for row, lane in street.lanes key row {
-      for column, spot in lane.spots key column {
-        (x, y) = (F64(column) + 0.5, F64(row) + 0.5)
-        if spot is some(color) {
-          <circle class="is-{color.name}" cx={x} cy={y} r="0.4" fill="var(--cloth)"/>
-        } else {
-          <circle cx={x} cy={y} r="0.12" fill="#46546e"/>
-        }
-      }
-    }
-  </svg>
 }

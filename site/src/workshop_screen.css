@@ -57,6 +57,26 @@
   font-weight: 600;
 }
 
+/* Past two rows it scrolls, so that the buttons under it stay near. */
+.set-aside {
+  display: grid;
+  grid-template-columns: repeat(4, minmax(0, 1fr));
+  gap: 6px;
+  max-height: 130px;
+  overflow-y: auto;
+}
+
+.set-aside button {
+  height: 50px;
+  padding: 5px;
+  outline-offset: -2px;
+}
+
+.set-aside :global(svg) {
+  width: 100%;
+  height: 40px;
+}
+
 .actions {
   display: flex;
   flex-wrap: wrap;

@@ -13,6 +13,7 @@ import ./rules/layout
 import ./rules/level { Level }
 import ./rules/street { Lane, max_lanes, max_length, min_lanes, min_length }
 import ./swatch { Swatch }
+import ./thumbnail { Thumbnail }
 import ./wording
 
 pub view WorkshopScreen() {
@@ -30,6 +31,7 @@ pub view WorkshopScreen() {
       </section>
       <Sizes/>
       <Findings street={drafting.draft}/>
+      if not drafting.set_aside.is_empty() { <SetAside/> }
       <Actions/>
     </aside>
   </main>
@@ -123,6 +125,23 @@ view Stepper(noun: Str, count: Int, least: Int, most: Int, on.change: Int) {
       <Icon name={icons.plus}/>
     </button>
   </div>
+}
+
+view SetAside() {
+  <section>
+    <h3>"Streets set aside"</h3>
+    <div class="set-aside">
+      for index, street in reverse drafting.set_aside key index {
+        <button
+          aria-label="Bring back street {index + 1}"
+          aria-description={street.lanes.map(lane => wording.lane(lane)).join(". ")}
+          on.click={drafting.switch_to(street)}
+        >
+          <Thumbnail street={street}/>
+        </button>
+      }
+    </div>
+  </section>
 }
 
 fn copy_link() {
