@@ -83,3 +83,10 @@ test "a hint previews its move on the avenue" {
   wait(1s)
   expect letter_at(tab, 2, 0.04, 1.04) == "b"
 }
+
+test "a hint says so when its route may not be the shortest" {
+  set_time_limit(2m)
+  tab = open_page("/?street=Ey_y_b_y_-Wr___bbyr-Err__ry__")
+  expect ask_for_hint(tab)
+    == "Advance lane 1. The shortest route is undecided, but this one leads to all blue in 80 moves."
+}
