@@ -3,7 +3,7 @@ import ./rules/advice { Advice }
 import ./rules/color { Color }
 import ./rules/inquiry { Finding }
 import ./rules/remainders { remainder }
-import ./rules/route { has_no_route, has_no_route_under }
+import ./rules/route { has_no_route, has_no_route_under, has_no_win_under }
 import ./rules/street { Heading, Lane, Street }
 
 pub fn moves(count: Int) -> Text {
@@ -49,6 +49,13 @@ pub fn hint(advice: Advice) -> Text {
   claim if advice is :follow(color, route) and route.first() is some(lane) {
     result.starts_with("Advance lane " + signed_decimal(lane + 1) + ".")
       and result.ends_with(" all {color.name} in {moves(route.size)}.")
+  }
+
+  // Nobody is sent the long way round without being told that there may be a shorter one.
+  claim every street: Street {
+    if advice.is_true_of(street) and advice is :follow(_, route) {
+      has_no_win_under(street, route.size) or result.contains("The shortest route is undecided")
+    }
   }
 
   match advice {

@@ -48,6 +48,10 @@ pub spec fn has_no_route_under(start: Street, color: Color, moves: Int) -> Bool 
   }
 }
 
+pub spec fn has_no_win_under(start: Street, moves: Int) -> Bool {
+  every color: Color { has_no_route_under(start, color, moves) }
+}
+
 pub spec fn has_no_route(start: Street, color: Color) -> Bool {
   every route: List<Int> { not end_of(start, route).is_all(color) }
 }
