@@ -13,7 +13,7 @@ pub live is_asked = @asked_about == playing.game.street
 // It's none until the search is over.
 pub live hint = if @is_asked { @known.get(playing.game.street) } else { none }
 
-pub live hinted_lane = if @hint is some(:follow(_, route)) { route.first() } else { none }
+pub live hinted_lane = if @hint is some(:follow(_, route, _)) { route.first() } else { none }
 
 pub fn ask() {
   if not playing.game.is_won() { @asked_about = playing.game.street }

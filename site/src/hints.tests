@@ -1,5 +1,6 @@
 import test_tabs { css, wait }
 import ./helpers { ask_for_hint, letter_at, open_page, play }
+import ./rules/puzzles
 
 with test_tabs
 
@@ -89,4 +90,15 @@ test "a hint says so when its route may not be the shortest" {
   tab = open_page("/?street=Ey_y_b_y_-Wr___bbyr-Err__ry__")
   expect ask_for_hint(tab)
     == "Advance lane 1. The shortest route is undecided, but this one leads to all blue in 80 moves."
+}
+
+test "each puzzle's first hint is known to be the shortest, and agrees with its par" {
+  set_time_limit(2m)
+  tab = open_page("/")
+  for index, puzzle in puzzles.all {
+    tab.visit("/?puzzle={index + 1}")
+    words = ask_for_hint(tab)
+    expect words.contains(". That leads to ")
+      and words.ends_with(" in {puzzle.par.with_noun("move")}.")
+  }
 }

@@ -46,22 +46,26 @@ pub fn hint(advice: Advice) -> Text {
   claim says_impossible(result) == (advice is :all_impossible)
   claim result.starts_with("Undecided") == (advice is :undecided)
   claim result.contains("tried every arrangement") == (advice is :ran_out)
-  claim if advice is :follow(color, route) and route.first() is some(lane) {
+  claim if advice is :follow(color, route, _) and route.first() is some(lane) {
     result.starts_with("Advance lane " + signed_decimal(lane + 1) + ".")
       and result.ends_with(" all {color.name} in {moves(route.size)}.")
   }
 
   // Nobody is sent the long way round without being told that there may be a shorter one.
   claim every street: Street {
-    if advice.is_true_of(street) and advice is :follow(_, route) {
+    if advice.is_true_of(street) and advice is :follow(_, route, _) {
       has_no_win_under(street, route.size) or result.contains("The shortest route is undecided")
     }
   }
 
   match advice {
-    :follow(color, route) => {
+    :follow(color, route, is_shortest) => {
       first = route.first() else return "The street is all {color.name} already."
-      "Advance lane {first + 1}. That leads to all {color.name} in {moves(route.size)}."
+      if is_shortest {
+        "Advance lane {first + 1}. That leads to all {color.name} in {moves(route.size)}."
+      } else {
+        "Advance lane {first + 1}. The shortest route is undecided, but this one leads to all {color.name} in {moves(route.size)}."
+      }
     }
     :all_impossible => "The remainders prove that every color is impossible here."
     :ran_out => "The search tried every arrangement that follows from here, and found no route."

@@ -7,7 +7,14 @@ fn advice_for(red: Finding, yellow: Finding, blue: Finding) -> Advice {
 }
 
 expect advice_for(:shortest([0, 1, 0]), :reachable([1, 1], 1), :undecided(9))
-  == :follow(:yellow, [1, 1])
+  == :follow(:yellow, [1, 1], false)
+
+// The shortest route to one color is the shortest of all only if no other color could be nearer.
+expect advice_for(:shortest([0, 1, 0]), :ran_out(4), :undecided(3))
+  == :follow(:red, [0, 1, 0], true)
+
+expect advice_for(:shortest([0, 1, 0]), :ran_out(4), :undecided(2))
+  == :follow(:red, [0, 1, 0], false)
 
 expect advice_for(:ran_out(4), :undecided(9), :ran_out(4)) == :undecided
 expect advice_for(:impossible, :ran_out(4), :impossible) == :ran_out

@@ -5,7 +5,7 @@
 import ./advice { Advice }
 import ./color { Color }
 import ./remainders
-import ./route { end_of, solves }
+import ./route { end_of, has_no_win_under, solves }
 import ./street { Street }
 
 pub type HintBook { hints: Map<Street, Advice> = Map() }
@@ -14,19 +14,19 @@ pub type HintBook { hints: Map<Street, Advice> = Map() }
   // Taking a hint leads to one with fewer moves. So hints never go in circles, and the player who
   // takes them all wins in no more moves than the first one promised.
   claim every street, hint in @hints {
-    if hint is :follow(_, route) and route.first() is some(lane) {
+    if hint is :follow(_, route, _) and route.first() is some(lane) {
       street.has_lane(lane) and wins_within(@hints.get(street.advanced(lane)), route.size - 1)
     }
   }
 
 pub spec fn wins_within(hint: Advice?, moves: Int) -> Bool {
-  hint is some(:follow(_, route)) and route.size <= moves
+  hint is some(:follow(_, route, _)) and route.size <= moves
 }
 
 // Whether each street that had a route still has one, which is no longer.
 spec fn keeps_promises(before: Map<Street, Advice>, after: Map<Street, Advice>) -> Bool {
   every street, hint in before {
-    if hint is :follow(_, route) { wins_within(after.get(street), route.size) }
+    if hint is :follow(_, route, _) { wins_within(after.get(street), route.size) }
   }
 }
 
@@ -41,33 +41,49 @@ pub fn HintBook.get(self, street: Street) -> Advice? {
 pub fn HintBook.remember(edit self, start: Street, answer: Advice) {
   proved require answer.is_true_of(start)
   claim match answer {
-    :follow(_, route) => wins_within(@get(start), route.size)
+    :follow(_, route, _) => wins_within(@get(start), route.size)
     else => @get(start) == (old @get(start) else answer)
   }
 
   claim keeps_promises(old @hints, @hints)
 
-  if answer is :follow(color, route) {
-    @remember_route(start, color, route)
+  if answer is :follow(color, route, is_shortest) {
+    @remember_route(start, color, route, is_shortest)
   } else if not @hints.has(start) {
     @hints[start] = answer
   }
 }
 
-// A street that has a route as short already keeps it, so that no earlier promise is broken.
-fn HintBook.remember_route(edit self, street: Street, color: Color, route: [Int]) {
+// A route is replaced only by a shorter one or the shortest, so that no earlier promise is broken.
+fn HintBook.remember_route(
+  edit self,
+  street: Street,
+  color: Color,
+  route: [Int],
+  is_shortest: Bool,
+) {
   proved require solves(street, route, color)
+  proved require not is_shortest or has_no_win_under(street, route.size)
   claim wins_within(@hints.get(street), route.size)
   claim keeps_promises(old @hints, @hints)
 
   if route.first() is some(lane) {
     proof first_move_leaves_the_rest(street, route)
-    @remember_route(street.advanced(lane), color, route[1..])
+    if is_shortest {
+      proof a_move_gains_one_at_most(street, lane, route.size)
+    }
+
+    @remember_route(street.advanced(lane), color, route[1..], is_shortest)
   }
 
-  if @hints.get(street) is some(:follow(_, known)) and known.size <= route.size { return }
+  if not is_shortest
+      and @hints.get(street) is some(:follow(_, known, _))
+      and known.size <= route.size {
+    return
+  }
+
   proof remainders.a_route_keeps_the_ruling(street, route, color)
-  @hints[street] = :follow(color, route)
+  @hints[street] = :follow(color, route, is_shortest)
 }
 
 proof fn first_move_leaves_the_rest(start: Street, route: [Int]) {
@@ -75,4 +91,16 @@ proof fn first_move_leaves_the_rest(start: Street, route: [Int]) {
   claim end_of(start, route) == end_of(start.advanced(route[0]), route[1..])
 
   if route.size > 1 { first_move_leaves_the_rest(start, route[..route.size - 1]) }
+}
+
+// So the rest of a shortest route is a shortest route too.
+proof fn a_move_gains_one_at_most(start: Street, lane: Int, moves: Int) {
+  require start.has_lane(lane), has_no_win_under(start, moves), moves <= Size.max_items()
+  claim has_no_win_under(start.advanced(lane), moves - 1)
+
+  prove every rest: List<Int> {
+    end_of(start.advanced(lane), rest) == end_of(start, [lane] + rest)
+  } by {
+    first_move_leaves_the_rest(start, [lane] + rest)
+  }
 }

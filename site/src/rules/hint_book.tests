@@ -5,32 +5,41 @@ const start = street_of("Er___-E___y")
 
 test "each street along a route gets the rest of it, and no other street gets a hint" {
   var book = HintBook()
-  book.remember(start, :follow(:blue, [0, 0, 0]))
-  expect book.get(start) == :follow(:blue, [0, 0, 0])
-  expect book.get(street_of("E_r__-E___y")) == :follow(:blue, [0, 0])
-  expect book.get(street_of("E__r_-E___y")) == :follow(:blue, [0])
+  book.remember(start, :follow(:blue, [0, 0, 0], false))
+  expect book.get(start) == :follow(:blue, [0, 0, 0], false)
+  expect book.get(street_of("E_r__-E___y")) == :follow(:blue, [0, 0], false)
+  expect book.get(street_of("E__r_-E___y")) == :follow(:blue, [0], false)
   expect book.get(street_of("E_r__-Ey___")) is none
 }
 
 test "a shorter route replaces a longer one" {
   var book = HintBook()
-  book.remember(start, :follow(:blue, [0, 0, 0]))
-  book.remember(start, :follow(:blue, [1]))
-  expect book.get(start) == :follow(:blue, [1])
+  book.remember(start, :follow(:blue, [0, 0, 0], false))
+  book.remember(start, :follow(:blue, [1], false))
+  expect book.get(start) == :follow(:blue, [1], false)
 }
 
 test "a later route that crosses an earlier one doesn't make it longer" {
   var book = HintBook()
-  book.remember(start, :follow(:blue, [1]))
-  book.remember(street_of("Er___-E__y_"), :follow(:blue, [1, 0, 0, 0]))
-  expect book.get(start) == :follow(:blue, [1])
+  book.remember(start, :follow(:blue, [1], false))
+  book.remember(street_of("Er___-E__y_"), :follow(:blue, [1, 0, 0, 0], false))
+  expect book.get(start) == :follow(:blue, [1], false)
 }
 
 test "a route replaces an undecided hint, and not the other way round" {
   var book = HintBook()
   book.remember(start, :undecided)
   expect book.get(start) == :undecided
-  book.remember(start, :follow(:blue, [1]))
+  book.remember(start, :follow(:blue, [1], false))
   book.remember(start, :undecided)
-  expect book.get(start) == :follow(:blue, [1])
+  expect book.get(start) == :follow(:blue, [1], false)
+}
+
+test "the rest of a shortest route is the shortest, and stays so when another route crosses it" {
+  var book = HintBook()
+  book.remember(start, :follow(:blue, [1], false))
+  book.remember(street_of("Er___-E__y_"), :follow(:blue, [1, 1], true))
+  expect book.get(start) == :follow(:blue, [1], true)
+  book.remember(start, :follow(:blue, [1], false))
+  expect book.get(start) == :follow(:blue, [1], true)
 }

@@ -54,6 +54,21 @@ pub fn Finding.route(self) -> List<Int>? {
   }
 }
 
+// Whether the finding shows that no route to its color has fewer moves than this.
+pub fn Finding.rules_out_under(self, moves: Int) -> Bool {
+  claim every street: Street {
+    every color: Color {
+      if result and @is_true_of(street, color) { has_no_route_under(street, color, moves) }
+    }
+  }
+
+  match self {
+    :impossible | :ran_out(_) => true
+    :shortest(route) => route.size >= moves
+    :reachable(_, fewest) | :undecided(fewest) => fewest >= moves
+  }
+}
+
 // The survey gives up once it has seen so many streets, and the scout once it's so many moves deep.
 pub data Limits { survey_size: Int = 40_000, scout_depth: Int = 80, scout_width: Size = 250 }
 
