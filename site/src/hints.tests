@@ -102,3 +102,13 @@ test "each puzzle's first hint is known to be the shortest, and agrees with its 
       and words.ends_with(" in {puzzle.par.with_noun("move")}.")
   }
 }
+
+test "an earlier hint's long route doesn't hide a short one that has come within reach" {
+  set_time_limit(2m)
+  tab = open_page("/?street=Ey_y_b_y_-Wr___bbyr-Err__ry__")
+  expect ask_for_hint(tab).ends_with("all blue in 80 moves.")
+
+  // These are the first nine of the 80.
+  play(tab, [1, 1, 1, 2, 1, 2, 3, 3, 2])
+  expect ask_for_hint(tab).cut('.').1 == " That leads to all blue in 10 moves."
+}
