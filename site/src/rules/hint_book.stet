@@ -5,7 +5,7 @@
 import ./advice { Advice }
 import ./color { Color }
 import ./remainders
-import ./route { end_of, has_no_win_under, solves }
+import ./route { end_of, has_no_win_under, is_far_from_a_win, solves }
 import ./street { Street }
 
 pub type HintBook { hints: Map<Street, Advice> = Map() }
@@ -34,6 +34,11 @@ pub fn HintBook.new() -> HintBook { HintBook {} }
 
 pub fn HintBook.get(self, street: Street) -> Advice? {
   claim if result is some(hint) { hint.is_true_of(street) }
+
+  // Whatever was asked before, nobody is sent past a win that's within the exact search's reach.
+  claim if result is some(:follow(_, route, _)) {
+    has_no_win_under(street, route.size) or is_far_from_a_win(street)
+  }
 
   @hints.get(street)
 }

@@ -77,3 +77,10 @@ pub spec fn has_arrangements_in_all(start: Street, count: Int) -> Bool {
       and (every route: List<Int> { seen.has(end_of(start, route)) })
   }
 }
+
+// Whether README.md's 40,000 arrangements are all as near as any win, so that a search may give up.
+pub spec fn is_far_from_a_win(start: Street) -> Bool {
+  any moves: Int {
+    has_no_win_under(start, moves) and has_arrangements_within(start, 40_000, moves)
+  }
+}
