@@ -92,7 +92,19 @@ test "a route of 80 moves is spelled out, and can be followed" {
   expect grounds.ends_with(" The shortest route is undecided, but takes at least 11 moves.")
 }
 
-test "hints count down a route of 80 moves, and win" {
+test "hints that begin at 80 moves always count down, take a short cut, and win" {
   set_time_limit(5m)
-  take_hints(open_page("/?street={long_way}"), 80)
+  tab = open_page("/?street={long_way}")
+  var promises = List<Int>()
+  while not tab.is_visible(css(".victory")) {
+    hint = ask_for_hint(tab)
+    left = hint.words().list().filter_map(word => word.to_int()).last()
+      else panic("{hint} has no figure")
+    expect left < (promises.last() else 81)
+    promises.push(left)
+    play(tab, [lanes_in(hint)[0] + 1])
+  }
+
+  expect promises[0] == 80 and promises.last() == 1 and promises.size < 20
+  expect tab.is_visible("All blue in {promises.size} moves")
 }

@@ -2,6 +2,7 @@
 import ./rules/advice { Advice, Report }
 import ./rules/color { Color }
 import ./rules/inquiry { Finding, Inquiry, Limits }
+import ./rules/route { is_far_from_a_win }
 import ./rules/street { Street }
 
 // README.md's figures. They're apart from the limits that the code uses, so that cutting those
@@ -22,6 +23,7 @@ pub fn examine(street: Street, color: Color) -> Finding {
 // Examines every color, to find the best thing to tell a player.
 pub fn find_advice(street: Street) -> Advice {
   claim result.is_true_of(street)
+  claim result.is_final() or is_far_from_a_win(street)
   claim if result is :undecided {
     any report: Report {
       report.finding is :undecided(_)

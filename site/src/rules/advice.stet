@@ -25,6 +25,15 @@ pub spec fn Advice.is_true_of(self, street: Street) -> Bool {
     }
 }
 
+// Whether no search could give better advice.
+pub fn Advice.is_final(self) -> Bool {
+  match self {
+    :follow(_, _, is_shortest) => is_shortest
+    :all_impossible | :ran_out => true
+    :undecided => false
+  }
+}
+
 // Whether no color is left out, and all that's reported is true.
 pub spec fn are_full_and_true(reports: [Report], street: Street) -> Bool {
   (every color: Color {

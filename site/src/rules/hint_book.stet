@@ -1,14 +1,15 @@
 // The hints that have been worked out, each kept with its street.
 //
 // Every street along a route gets the rest of that route. Otherwise a later search could choose
-// another, and someone who followed every hint might be led in circles.
+// another, and someone who followed every hint might be led in circles. But unless that route is
+// the shortest, the street is still searched, since a far shorter one may have come within reach.
 import ./advice { Advice }
 import ./color { Color }
 import ./remainders
 import ./route { end_of, has_no_win_under, is_far_from_a_win, solves }
 import ./street { Street }
 
-pub type HintBook { hints: Map<Street, Advice> = Map() }
+pub type HintBook { hints: Map<Street, Advice> = Map(), searched_in_vain: Set<Street> = Set() }
   // A hint is true of the street that it's kept with.
   claim every street, hint in @hints { hint.is_true_of(street) }
   // Taking a hint leads to one with fewer moves. So hints never go in circles, and the player who
@@ -18,6 +19,9 @@ pub type HintBook { hints: Map<Street, Advice> = Map() }
       street.has_lane(lane) and wins_within(@hints.get(street.advanced(lane)), route.size - 1)
     }
   }
+  // These are the streets from which a search has already failed to settle the shortest route.
+  claim every street in @searched_in_vain { is_far_from_a_win(street) }
+  claim every street, hint in @hints { hint is not :undecided or @searched_in_vain.has(street) }
 
 pub spec fn wins_within(hint: Advice?, moves: Int) -> Bool {
   hint is some(:follow(_, route, _)) and route.size <= moves
@@ -32,26 +36,33 @@ spec fn keeps_promises(before: Map<Street, Advice>, after: Map<Street, Advice>) 
 
 pub fn HintBook.new() -> HintBook { HintBook {} }
 
+// It's none if the street still has to be searched.
 pub fn HintBook.get(self, street: Street) -> Advice? {
-  claim if result is some(hint) { hint.is_true_of(street) }
+  claim if result is some(hint) { hint.is_true_of(street) and hint == @hints.get(street) }
 
   // Whatever was asked before, nobody is sent past a win that's within the exact search's reach.
   claim if result is some(:follow(_, route, _)) {
     has_no_win_under(street, route.size) or is_far_from_a_win(street)
   }
 
-  @hints.get(street)
+  claim if result is some(:follow(_, _, false) | :undecided) { is_far_from_a_win(street) }
+
+  hint = try @hints.get(street)
+  if hint.is_final() or @searched_in_vain.has(street) { hint } else { none }
 }
 
+// Takes the answer of a search from this street.
 pub fn HintBook.remember(edit self, start: Street, answer: Advice) {
   proved require answer.is_true_of(start)
+  proved require answer.is_final() or is_far_from_a_win(start)
   claim match answer {
     :follow(_, route, _) => wins_within(@get(start), route.size)
-    else => @get(start) == (old @get(start) else answer)
+    else => @get(start) == (old @hints.get(start) else answer)
   }
 
   claim keeps_promises(old @hints, @hints)
 
+  if not answer.is_final() { @searched_in_vain.add(start) }
   if answer is :follow(color, route, is_shortest) {
     @remember_route(start, color, route, is_shortest)
   } else if not @hints.has(start) {
@@ -70,6 +81,7 @@ fn HintBook.remember_route(
   proved require solves(street, route, color)
   proved require not is_shortest or has_no_win_under(street, route.size)
   claim wins_within(@hints.get(street), route.size)
+  claim if is_shortest { @hints.get(street) is some(:follow(_, _, true)) }
   claim keeps_promises(old @hints, @hints)
 
   if route.first() is some(lane) {

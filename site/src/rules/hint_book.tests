@@ -3,13 +3,19 @@ import ./samples { street_of }
 // The upper lane takes three steps to reach the yellow umbrella, and the lower one step.
 const start = street_of("Er___-E___y")
 
-test "each street along a route gets the rest of it, and no other street gets a hint" {
+test "each street along a route falls back on the rest of it, once its own search has failed" {
   var book = HintBook()
   book.remember(start, :follow(:blue, [0, 0, 0], false))
   expect book.get(start) == :follow(:blue, [0, 0, 0], false)
-  expect book.get(street_of("E_r__-E___y")) == :follow(:blue, [0, 0], false)
-  expect book.get(street_of("E__r_-E___y")) == :follow(:blue, [0], false)
-  expect book.get(street_of("E_r__-Ey___")) is none
+  streets = ["E_r__-E___y", "E__r_-E___y", "E_r__-Ey___"].map(code => street_of(code))
+  for street in streets {
+    expect book.get(street) is none
+    book.remember(street, :undecided)
+  }
+
+  expect book.get(streets[0]) == :follow(:blue, [0, 0], false)
+  expect book.get(streets[1]) == :follow(:blue, [0], false)
+  expect book.get(streets[2]) == :undecided
 }
 
 test "a shorter route replaces a longer one" {
