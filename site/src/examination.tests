@@ -1,5 +1,5 @@
 import test_tabs { BrowserTab, css, open_blank_tab, wait }
-import ./helpers { reasons, score, verdicts }
+import ./helpers { ask_for_hint, reasons, score, verdicts }
 
 with test_tabs
 
@@ -94,4 +94,15 @@ test "anything that the player does stops a route that's being watched" {
   for control in controls { tab.click(control) }
   wait(3s)
   expect score(tab)[0] == "Moves {moves}"
+}
+
+test "a hint that's asked for during a route stays, and is about the street that's shown" {
+  set_time_limit(2m)
+  tab = open_draft("Wyy___-E_brr_-E_b___")
+  _ = verdicts(tab)
+  tab.click("Watch the route to yellow")
+  hint = ask_for_hint(tab)
+  expect hint == "Advance lane 3. That leads to all red in 4 moves."
+  wait(3s)
+  expect score(tab)[0] == "Moves 0" and tab.is_visible(hint)
 }
