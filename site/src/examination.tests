@@ -106,3 +106,27 @@ test "a hint that's asked for during a route stays, and is about the street that
   wait(3s)
   expect score(tab)[0] == "Moves 0" and tab.is_visible(hint)
 }
+
+test "no button of the game, and no key, leaves the page making moves of its own" {
+  set_time_limit(5m)
+  tab = open_draft("Wyy___-E_brr_-E_b___")
+  _ = verdicts(tab)
+  tab.click("Watch the route to yellow")
+
+  // These are read from the page, so that a new one is tried too.
+  buttons = tab.texts(css(".toolbar button")) + ["Advance lane 1"]
+  tab.click("How to play")
+  keys = tab.texts(css("dialog kbd")).filter(key => key != "?")
+  tab.press("escape")
+  expect buttons.size >= 4 and keys.size >= 6
+
+  for control in buttons + keys {
+    tab.click("Lay out a street")
+    tab.click("Watch the route to yellow")
+    wait(1.5s)
+    if keys.has(control) { tab.press(control.lower_ascii()) } else { tab.click(control) }
+    before = score(tab)
+    wait(3s)
+    expect (control, score(tab)) == (control, before)
+  }
+}
