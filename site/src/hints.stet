@@ -16,6 +16,7 @@ pub live hint = if @is_asked { @known.get(playing.game.street) } else { none }
 pub live hinted_lane = if @hint is some(:follow(_, route, _)) { route.first() } else { none }
 
 pub fn ask() {
+  playing.stop_watching()
   if not playing.game.is_won() { @asked_about = playing.game.street }
 }
 

@@ -53,6 +53,8 @@ pub fn watch(street: Street, route: [Int]) {
 
 pub live is_watching = play_out.running
 
+pub fn stop_watching() { play_out.stop() }
+
 action play_out(route: List<Int>) {
   restart if running
 
