@@ -130,3 +130,13 @@ test "no button of the game, and no key, leaves the page making moves of its own
     expect (control, score(tab)) == (control, before)
   }
 }
+
+test "a hint knows the route that was being watched, where a fresh search would give up" {
+  set_time_limit(2m)
+  tab = open_draft("Ey_y_b_y_-Wr___bbyr-Err__ry__")
+  expect verdicts(tab)[2] == "80 moves"
+  tab.click("Watch the route to blue")
+  wait(8.2s)
+  expect score(tab)[0] == "Moves 6"
+  expect ask_for_hint(tab).ends_with("all blue in 74 moves.")
+}
