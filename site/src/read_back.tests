@@ -15,6 +15,9 @@ fn lanes_in(sentence: Str) -> List<Int> {
   numbers.words().list().map(number => (number.to_int() else panic("{number} isn't a lane")) - 1)
 }
 
+// The moves that a hint promises.
+fn moves_in(hint: Str) -> Int? { hint.words().list().filter_map(word => word.to_int()).last() }
+
 // This covers the whole screen, so it would notice the word in a place that no claim covers.
 fn times_said(tab: BrowserTab, word: Str) -> Int {
   tab.screen().lower_ascii().split_text(word).list().size - 1
@@ -98,8 +101,7 @@ test "hints that begin at 80 moves always count down, take a short cut, and win"
   var promises = List<Int>()
   while not tab.is_visible(css(".victory")) {
     hint = ask_for_hint(tab)
-    left = hint.words().list().filter_map(word => word.to_int()).last()
-      else panic("{hint} has no figure")
+    left = moves_in(hint) else panic("{hint} has no route")
     expect left < (promises.last() else 81)
     promises.push(left)
     play(tab, [lanes_in(hint)[0] + 1])
@@ -107,4 +109,23 @@ test "hints that begin at 80 moves always count down, take a short cut, and win"
 
   expect promises[0] == 80 and promises.last() == 1 and promises.size < 20
   expect tab.is_visible("All blue in {promises.size} moves")
+}
+
+test "anywhere along the workshop's route, a hint does at least as well as the rest of it" {
+  set_time_limit(5m)
+  tab = open_page("/?street={each(long_way, "Wb__bb_r-W___rrr_-E_yyyby_")}")
+  tab.click("Examine or change it")
+  _ = verdicts(tab)
+  grounds = reasons(tab).first_where(it => it.contains("is undecided")) else panic("all is decided")
+  route = lanes_in(grounds)
+  tab.click("Play this street")
+  for done, lane in route {
+    if done % 12 == 6 {
+      expect moves_in(ask_for_hint(tab)) is some(left) and left <= route.size - done
+    }
+
+    play(tab, [lane + 1])
+  }
+
+  expect tab.is_visible(css(".victory"))
 }
