@@ -1,6 +1,7 @@
 // What has been found out about the street that's being laid out.
 import ./address
 import ./drafting
+import ./hints
 import ./rules/color { Color }
 import ./rules/finding_book { FindingBook }
 import ./rules/inquiry { Finding }
@@ -29,5 +30,6 @@ task examine_draft {
     if @findings.get(street, color) is not none { continue }
     found = await searching.examine(street, color)
     @findings.remember(street, color, found)
+    hints.learn(street, color, found)
   }
 }

@@ -1,6 +1,8 @@
 // Hints for the game that's being played.
 import ./playing
+import ./rules/color { Color }
 import ./rules/hint_book { HintBook }
+import ./rules/inquiry { Finding }
 import ./rules/street { Street }
 import ./searching
 
@@ -18,6 +20,13 @@ pub live hinted_lane = if @hint is some(:follow(_, route, _)) { route.first() } 
 pub fn ask() {
   playing.stop_watching()
   if not playing.game.is_won() { @asked_about = playing.game.street }
+}
+
+// A search from partway along a route may not find the rest, so hints keep the workshop's routes.
+pub fn learn(street: Street, color: Color, finding: Finding) {
+  proved require finding.is_true_of(street, color)
+
+  @known.learn(street, color, finding)
 }
 
 task answer {

@@ -5,6 +5,7 @@
 // the shortest, the street is still searched, since a far shorter one may have come within reach.
 import ./advice { Advice }
 import ./color { Color }
+import ./inquiry { Finding }
 import ./remainders
 import ./route { end_of, has_no_win_under, is_far_from_a_win, solves }
 import ./street { Street }
@@ -68,6 +69,15 @@ pub fn HintBook.remember(edit self, start: Street, answer: Advice) {
   } else if not @hints.has(start) {
     @hints[start] = answer
   }
+}
+
+// Takes what was found for one color alone, which gives a hint a route to fall back on.
+pub fn HintBook.learn(edit self, start: Street, color: Color, finding: Finding) {
+  proved require finding.is_true_of(start, color)
+  claim if finding.route() is some(route) { wins_within(@hints.get(start), route.size) }
+  claim keeps_promises(old @hints, @hints)
+
+  if finding.route() is some(route) { @remember_route(start, color, route, false) }
 }
 
 // A route is replaced only by a shorter one or the shortest, so that no earlier promise is broken.
