@@ -1,6 +1,7 @@
 // Runs an inquiry without freezing the page.
 import ./rules/advice { Advice, Report }
 import ./rules/color { Color }
+import ./rules/hint_book { wins_within }
 import ./rules/inquiry { Finding, Inquiry, Limits }
 import ./rules/route { is_far_from_a_win }
 import ./rules/street { Street }
@@ -29,6 +30,16 @@ pub fn find_advice(street: Street) -> Advice {
       report.finding is :undecided(_)
         and report.finding.is_true_of(street, report.color)
         and report.finding.took_full_effort(street, report.color, promised_limits)
+    }
+  }
+
+  // Every color gets a full search, and the advice is as good as any route that one of them finds.
+  claim every color: Color {
+    any report: Report {
+      report.color == color
+        and report.finding.is_true_of(street, color)
+        and report.finding.took_full_effort(street, color, promised_limits)
+        and (if report.finding.route() is some(found) { wins_within(result, found.size) })
     }
   }
 
