@@ -45,6 +45,8 @@ pub fn standing(street: Street, color: Color) -> Text {
 pub fn hint(advice: Advice) -> Text {
   claim says_impossible(result) == (advice is :all_impossible)
   claim result.starts_with("Undecided") == (advice is :undecided)
+  claim result.contains("The shortest route is undecided")
+    == (advice is :follow(_, route, false) and not route.is_empty())
   claim result.contains("tried every arrangement") == (advice is :ran_out)
   claim if advice is :follow(color, route, _) and route.first() is some(lane) {
     result.starts_with("Advance lane " + signed_decimal(lane + 1) + ".")
