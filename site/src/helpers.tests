@@ -16,6 +16,19 @@ pub fn play(tab: BrowserTab, lanes: [Int]) {
 
 pub fn score(tab: BrowserTab) -> List<Text> { tab.texts(css(".score div")) }
 
+// The code of the street in play, read from what its lanes tell a screen reader.
+pub fn street_in_play(tab: BrowserTab) -> Text {
+  var lanes = List<Text>()
+  for number in 1..=tab.count(css("button.lane")) {
+    words = tab.attribute("Advance lane {number}", "aria-description") else panic("it has none")
+    (way, some(spots)) = words.cut_text(": ") else panic("{words} has no spots")
+    letters = spots.split_text(", ").list().map(it => if it == "gap" { "_" } else { "{Char(it[0])}" })
+    lanes.push((if way == "Walks right" { "E" } else { "W" }) + letters.join(""))
+  }
+
+  lanes.join("-")
+}
+
 pub fn heading(tab: BrowserTab) -> Text { tab.texts(css(".briefing h2")).join("") }
 
 pub fn ask_for_hint(tab: BrowserTab) -> Text {
