@@ -17,7 +17,10 @@ pub view Help(on.close) {
         </p>
         <h3>"A move"</h3>
         <p>
-          "One lane walks a step along its arrow, and loops round at the end. Point at a lane, or hold a finger on it, to see what it would do."
+          "One lane walks a step along its arrow, and loops round at the end. Click or tap a lane to move it."
+        </p>
+        <p>
+          "Point at a lane to see what it would do. Or hold a finger on it for half a second or more, and lifting it makes no move."
         </p>
         <p>
           "Each walker who stops alongside a different color turns, with that neighbor, into the third color. An umbrella pairs only once in a move, and tries the lane above first."

@@ -12,6 +12,7 @@ import ./progress
 import ./puzzle_list { PuzzleList }
 import ./rules/street { Lane }
 import ./swatch { Recipes }
+import ./touch
 import ./victory { Victory }
 import ./wording
 
@@ -31,7 +32,8 @@ pub view PlayScreen() {
     @aimed_lane = none
   }
 
-  <main class="screen">
+  // A browser may give a finger's click to a lane that it landed beside, so all touches are timed.
+  <main class="screen" on.pointerdown={touch.note_down(event)} on.pointerup={touch.note_up(event)}>
     <Avenue scene={@scene}>
       for index, lane in playing.game.street.lanes key index {
         <LaneButton index={index} lane={lane} aimed_lane={edit @aimed_lane}/>
@@ -66,7 +68,7 @@ view LaneButton(index: Int, lane: Lane, edit aimed_lane: Int?) {
     aria-disabled={playing.game.is_won()}
     class.hinted={hints.hinted_lane == index}
     class.aimed={@aimed_lane == index}
-    on.click={playing.advance(index)}
+    on.click={if touch.ends_a_look(event) { look_away() } else { playing.advance(index) }}
     on.pointerenter={@aimed_lane = index}
     on.pointerleave={look_away()}
     on.focus={@aimed_lane = index}

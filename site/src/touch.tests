@@ -76,3 +76,21 @@ test "in any run of gestures, each press makes its move, and no look does" {
     }
   }
 }
+
+test "a second finger doesn't turn a look into a move, and Enter still moves afterward" {
+  set_time_limit(2m)
+  tab = open_page("/?puzzle=2")
+  tab.finger_down("Advance lane 1", 100.0, 20.0)
+  wait(1s)
+  tab.finger_down("Advance lane {each(1, 2)}", 200.0, 20.0, finger: 2)
+  for finger in each([1, 2], [2, 1]) { tab.finger_up(finger: finger) }
+  expect score(tab)[0] == "Moves 0"
+  tab.press_in("Advance lane 2", "enter")
+  expect score(tab)[0] == "Moves 1"
+}
+
+test "the help says that a held finger makes no move" {
+  tab = open_page("/")
+  tab.click("How to play")
+  expect tab.has_text(css("dialog"), "for half a second or more, and lifting it makes no move.")
+}
