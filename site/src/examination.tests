@@ -1,5 +1,5 @@
 import test_tabs { BrowserTab, css, open_blank_tab, wait }
-import ./helpers { ask_for_hint, reasons, score, verdicts }
+import ./helpers { ask_for_hint, last_verdicts, reasons, score, verdicts }
 
 with test_tabs
 
@@ -139,4 +139,29 @@ test "a hint knows the route that was being watched, where a fresh search would 
   wait(8.2s)
   expect score(tab)[0] == "Moves 6"
   expect ask_for_hint(tab).ends_with("all blue in 74 moves.")
+}
+
+test "a route of 80 moves gives way to the shortest, which a hint then knows" {
+  set_time_limit(5m)
+  tab = open_draft("Ey_y_b_y_-Wr___bbyr-Err__ry__")
+  expect last_verdicts(tab) == ["Impossible", "Impossible", "11 moves"]
+  expect reasons(tab)[2] == "Advance 3, 2, 2, 2, 1, 1, 3, 1, 1, 2, 2. No route is shorter."
+  tab.click("Play this street")
+  expect ask_for_hint(tab).ends_with("leads to all blue in 11 moves.")
+}
+
+test "an undecided color gets its route, and the page says meanwhile that it's still looking" {
+  set_time_limit(5m)
+  tab = open_draft("W__ry_by_-Eb_b_bbrb-Wyrb_y_yr")
+  expect verdicts(tab) == ["Impossible", "Undecided", "Impossible"]
+  expect tab.texts(css(".entry")).map(it => it.contains("Still looking…")) == [false, true, false]
+  expect last_verdicts(tab)[1] == "10 moves"
+  expect reasons(tab)[1] == "Advance 2, 2, 2, 3, 3, 2, 2, 3, 3, 3. No route is shorter."
+}
+
+test "looking further can try every arrangement" {
+  set_time_limit(5m)
+  tab = open_draft("Wbyy_rr-E_y____-W_r__r_")
+  expect last_verdicts(tab)[1] == "No route found"
+  expect reasons(tab)[1].ends_with("(131,112 in all).")
 }

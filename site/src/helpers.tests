@@ -42,6 +42,13 @@ pub fn verdicts(tab: BrowserTab) -> List<Text> {
   tab.texts(css(".verdict"))
 }
 
+// The verdicts once the workshop has stopped looking further.
+pub fn last_verdicts(tab: BrowserTab) -> List<Text> {
+  _ = verdicts(tab)
+  expect becomes_true(60s, () => not tab.is_visible("Still looking…"))
+  tab.texts(css(".verdict"))
+}
+
 pub fn reasons(tab: BrowserTab) -> List<Text> { tab.texts(css(".reason")) }
 
 // The letters of the spots as they're painted once any move has played out, as in "r_y-_b_".
