@@ -27,7 +27,7 @@ task examine_draft {
 
   // The colors that need no search come first, so that they don't wait for one.
   for color in Color.all.sorted_by(it => not remainders.rule_out(street, it)) {
-    if @findings.get(street, color) is not none { continue }
+    if @findings.is_final(street, color) { continue }
     found = await searching.examine(street, color)
     @findings.remember(street, color, found)
     hints.learn(street, color, found)

@@ -22,7 +22,8 @@ pub fn street_in_play(tab: BrowserTab) -> Text {
   for number in 1..=tab.count(css("button.lane")) {
     words = tab.attribute("Advance lane {number}", "aria-description") else panic("it has none")
     (way, some(spots)) = words.cut_text(": ") else panic("{words} has no spots")
-    letters = spots.split_text(", ").list().map(it => if it == "gap" { "_" } else { "{Char(it[0])}" })
+    letters =
+      spots.split_text(", ").list().map(it => if it == "gap" { "_" } else { "{Char(it[0])}" })
     lanes.push((if way == "Walks right" { "E" } else { "W" }) + letters.join(""))
   }
 

@@ -14,6 +14,15 @@ pub fn FindingBook.get(self, street: Street, color: Color) -> Finding? {
   @findings.get((copy street, color))
 }
 
+// Whether the workshop has said its last word on a color.
+pub fn FindingBook.is_final(self, street: Street, color: Color) -> Bool {
+  claim if result {
+    @get(street, color) is some(finding) and finding.looked_far_enough(street)
+  }
+
+  @get(street, color) is not none
+}
+
 pub fn FindingBook.remember(edit self, street: Street, color: Color, finding: Finding) {
   proved require finding.is_true_of(street, color)
   claim @get(street, color) == finding

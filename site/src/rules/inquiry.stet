@@ -54,6 +54,21 @@ pub fn Finding.route(self) -> List<Int>? {
   }
 }
 
+// The "at least" figure, which a finding has while its route or its shortest route is undecided.
+pub fn Finding.fewest(self) -> Int? {
+  claim (result is none) == (self is :impossible | :shortest(_) | :ran_out(_))
+
+  match self {
+    :reachable(_, fewest) | :undecided(fewest) => fewest
+    else => none
+  }
+}
+
+// Whether all is settled, or README.md's 250,000 arrangements are within the "at least" figure.
+pub spec fn Finding.looked_far_enough(self, street: Street) -> Bool {
+  if @fewest() is some(fewest) { has_arrangements_within(street, 250_000, fewest) }
+}
+
 // Whether the finding shows that no route to its color has fewer moves than this.
 pub fn Finding.rules_out_under(self, moves: Int) -> Bool {
   claim every street: Street {
