@@ -1,4 +1,4 @@
-import test_tabs { BrowserTab, css, open_blank_tab, wait }
+import test_tabs { BrowserTab, becomes_true, css, open_blank_tab, wait }
 import ./helpers { ask_for_hint, last_verdicts, reasons, score, verdicts }
 
 with test_tabs
@@ -164,4 +164,49 @@ test "looking further can try every arrangement" {
   tab = open_draft("Wbyy_rr-E_y____-W_r__r_")
   expect last_verdicts(tab)[1] == "No route found"
   expect reasons(tab)[1].ends_with("(131,112 in all).")
+}
+
+test "when nothing is settled, the verdict stays with a better figure, and the page stops looking" {
+  set_time_limit(5m)
+  tab = open_draft("Wr_y_y__-E___rb_r-W_br_yy_")
+  expect verdicts(tab)[2] == "Undecided" and reasons(tab)[2].ends_with(" at least 12 moves.")
+  expect last_verdicts(tab)[2] == "Undecided" and reasons(tab)[2].ends_with(" at least 15 moves.")
+
+  // It has had its turn.
+  for control in ["Play this street", "Lay out a street"] { tab.click(control) }
+  expect not tab.is_visible("Still looking…") and reasons(tab)[2].ends_with(" at least 15 moves.")
+}
+
+test "Watch works while the page looks further, and that search ends with the workshop" {
+  set_time_limit(5m)
+  tab = open_draft("Ey_y_b_y_-Wr___bbyr-Err__ry__")
+  expect verdicts(tab)[2] == "80 moves" and tab.is_visible("Still looking…")
+  tab.click("Watch the route to blue")
+  wait(3s)
+  expect score(tab)[0] == "Moves 2"
+  tab.click("Lay out a street")
+  expect tab.texts(css(".verdict"))[2] == "80 moves" and tab.is_visible("Still looking…")
+  expect last_verdicts(tab)[2] == "11 moves"
+}
+
+test "an edit drops the further search, and nothing of it reaches the new street" {
+  set_time_limit(5m)
+  tab = open_draft("Ey_y_b_y_-Wr___bbyr-Err__ry__")
+  expect verdicts(tab)[2] == "80 moves" and tab.is_visible("Still looking…")
+  tab.click("Clear")
+  expect not tab.is_visible("Still looking…")
+  wait(3s)
+  expect verdicts(tab) == ["No route found", "No route found", "No route found"]
+
+  // Hints would have heard of the short route, had the search gone on.
+  for control in ["Undo", "Play this street"] { tab.click(control) }
+  expect ask_for_hint(tab).ends_with("all blue in 80 moves.")
+}
+
+test "every color has its first verdict before the page looks further for any" {
+  set_time_limit(5m)
+  tab = open_draft("Eryb_ryb_-Wybr_rby_-Ebry_yrb_-Wr_ybb_yr-E_rrbby_y")
+  expect verdicts(tab) == ["Undecided", "Undecided", "Undecided"]
+  expect tab.count(css(".looking")) == 3
+  expect becomes_true(60s, () => tab.count(css(".looking")) == 2)
 }

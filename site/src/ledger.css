@@ -92,3 +92,17 @@
 .possible .verdict {
   color: var(--mint);
 }
+
+/* The two lines are no taller than the tally beside them, so nothing moves when the second goes. */
+.outcome {
+  display: grid;
+  justify-items: end;
+  line-height: 1.2;
+}
+
+.looking {
+  color: var(--muted-foreground);
+  font-size: 0.75rem;
+  font-style: italic;
+  white-space: nowrap;
+}

@@ -45,7 +45,10 @@ view Entry(street: Street, color: Color, finding: Finding?) {
   <li class="entry" class.possible={@route is not none} aria-busy={finding is none}>
     <Tally street={street} color={color}/>
     if finding is some(found) {
-      <span class="verdict">{wording.verdict(found)}</span>
+      <div class="outcome">
+        <span class="verdict">{wording.verdict(found)}</span>
+        if not examination.is_final(street, color) { <span class="looking">"Still looking…"</span> }
+      </div>
       <p class="reason">{wording.reason(found, street, color)}</p>
       if @route is some(route) and not route.is_empty() {
         <button

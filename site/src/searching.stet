@@ -14,7 +14,22 @@ pub fn examine(street: Street, color: Color) -> Finding {
   claim result.is_true_of(street, color)
   claim result.took_full_effort(street, color, promised_limits)
 
-  var inquiry = Inquiry(street, color)
+  await inquire(street, color, Limits {})
+}
+
+// The workshop's second search, for what the first leaves undecided. The scout has had its turn.
+pub fn look_further(street: Street, color: Color) -> Finding {
+  claim result.is_true_of(street, color)
+  claim result.looked_far_enough(street)
+
+  await inquire(street, color, Limits { survey_size: 250_000, scout_depth: 0 })
+}
+
+fn inquire(street: Street, color: Color, limits: Limits) -> Finding {
+  claim result.is_true_of(street, color)
+  claim result.took_full_effort(street, color, limits)
+
+  var inquiry = Inquiry(street, color, limits: limits)
   loop {
     if inquiry.work() is some(finding) { return finding }
     await sleep(1ms)

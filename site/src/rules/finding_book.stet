@@ -3,15 +3,19 @@ import ./color { Color }
 import ./inquiry { Finding }
 import ./street { Street }
 
-pub type FindingBook { findings: Map<(Street, Color), Finding> = Map() }
-  claim every key, finding in @findings { finding.is_true_of(key.0, key.1) }
+// `is_last` says that the further search has had its turn.
+data Entry { finding: Finding, is_last: Bool }
+
+pub type FindingBook { entries: Map<(Street, Color), Entry> = Map() }
+  claim every key, entry in @entries { entry.finding.is_true_of(key.0, key.1) }
+  claim every key, entry in @entries { not entry.is_last or entry.finding.looked_far_enough(key.0) }
 
 pub fn FindingBook.new() -> FindingBook { FindingBook {} }
 
 pub fn FindingBook.get(self, street: Street, color: Color) -> Finding? {
   claim if result is some(finding) { finding.is_true_of(street, color) }
 
-  @findings.get((copy street, color))
+  @entries.get((copy street, color))?.finding
 }
 
 // Whether the workshop has said its last word on a color.
@@ -20,19 +24,38 @@ pub fn FindingBook.is_final(self, street: Street, color: Color) -> Bool {
     @get(street, color) is some(finding) and finding.looked_far_enough(street)
   }
 
-  @get(street, color) is not none
+  claim if @get(street, color) is some(finding) and finding.fewest() is none { result }
+
+  entry = @entries.get((copy street, color)) else return false
+  entry.is_last or entry.finding.fewest() is none
 }
 
-pub fn FindingBook.remember(edit self, street: Street, color: Color, finding: Finding) {
+// Adds a finding to whatever is known of its color.
+pub fn FindingBook.remember(
+  edit self,
+  street: Street,
+  color: Color,
+  finding: Finding,
+  is_last: Bool = false,
+) {
   proved require finding.is_true_of(street, color)
-  claim @get(street, color) == finding
+  proved require not is_last or finding.looked_far_enough(street)
+  claim match old @get(street, color) {
+    none => @get(street, color) == finding
+    some(earlier) => @get(street, color) is some(known)
+      and known.is_as_good_as(earlier)
+      and known.is_as_good_as(finding)
+  }
+
+  claim if is_last { @is_final(street, color) }
   claim every other: Color {
     other == color or @get(street, other) == old @get(street, other)
   }
 
-  @findings[(copy street, color)] = finding
+  best = if @get(street, color) is some(earlier) { earlier.joined(finding) } else { finding }
+  @entries[(copy street, color)] = Entry { finding: best, is_last }
 }
 
 pub fn FindingBook.forget_all_but(edit self, street: Street) {
-  @findings.retain((key, _) => key.0 == street)
+  @entries.retain((key, _) => key.0 == street)
 }

@@ -84,6 +84,35 @@ pub fn Finding.rules_out_under(self, moves: Int) -> Bool {
   }
 }
 
+// Whether its route is no longer than the other's, its "at least" figure is no smaller, and it
+// leaves nothing undecided that the other settles.
+pub spec fn Finding.is_as_good_as(self, other: Finding) -> Bool {
+  (if other.route() is some(theirs) { @route() is some(ours) and ours.size <= theirs.size })
+    and (if other.fewest() is some(fewest) { @rules_out_under(fewest) } else { @fewest() is none })
+}
+
+// What two findings about one color tell between them.
+pub fn Finding.joined(self, later: Finding) -> Finding {
+  claim every street: Street {
+    every color: Color {
+      if @is_true_of(street, color) and later.is_true_of(street, color) {
+        result.is_true_of(street, color)
+          and result.is_as_good_as(self)
+          and result.is_as_good_as(later)
+      }
+    }
+  }
+
+  // A settled finding has nothing to learn from the other.
+  later_fewest = later.fewest() else return later
+  earlier_fewest = @fewest() else return self
+
+  fewest = max(earlier_fewest, later_fewest)
+  routes = [@route(), later.route()].filter_map(it => it)
+  route = routes.min_by(it => it.size) else return :undecided(fewest)
+  if route.size <= fewest { :shortest(route) } else { :reachable(route, fewest) }
+}
+
 // The survey gives up once it has seen so many streets, and the scout once it's so many moves deep.
 pub data Limits { survey_size: Int = 40_000, scout_depth: Int = 80, scout_width: Size = 250 }
 

@@ -54,6 +54,20 @@ test "a search that's cut short never contradicts a whole one" (seed: Seed, colo
   }
 }
 
+test "two findings join into the shorter route and the larger figure, in either order" {
+  cases: List<(Finding, Finding, Finding)> = [
+    (:undecided(2), :undecided(3), :undecided(3)),
+    (:reachable([0, 1, 1], 1), :undecided(2), :reachable([0, 1, 1], 2)),
+    (:reachable([0, 1, 1], 1), :undecided(3), :shortest([0, 1, 1])),
+    (:reachable([0, 0, 0, 0], 2), :reachable([0, 1, 1], 1), :reachable([0, 1, 1], 2)),
+    (:reachable([0, 1, 1], 1), :shortest([1, 0]), :shortest([1, 0])),
+    (:undecided(2), :ran_out(9), :ran_out(9)),
+  ]
+  for (one, other, both) in cases {
+    expect one.joined(other) == both and other.joined(one) == both
+  }
+}
+
 test "every finding agrees with a plain model" (seed: Seed) {
   set_time_limit(2m)
   street = sample_street(seed, max_lanes: 3, max_length: 3)
