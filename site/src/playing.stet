@@ -2,6 +2,7 @@
 import router
 import ./address
 import ./chimes
+import ./kept_game
 import ./paint/scene { Stride }
 import ./progress
 import ./rules/game { Game }
@@ -13,14 +14,42 @@ const watched_move_time = 1.3s
 // This is chosen once, so that the page doesn't move on by itself when the puzzle is solved.
 var first_puzzle = progress.first_unsolved()
 
-pub var level = addressed_level()
-pub var game = Game(@level.street())
+pub var level = first_level()
+pub var game = first_game(@level)
 
 // A move counts at once, and the picture catches up. So no press is lost to an animation.
 pub var stride: Stride? = none
 
 fn addressed_level() -> Level {
   if address.place is :playing(named) { named } else { :puzzle(@first_puzzle) }
+}
+
+// The workshop's address names no street, so the game that was waiting behind it goes on waiting.
+fn first_level() -> Level {
+  if address.is_in_workshop and kept_game.load() is some((kept, _)) {
+    kept
+  } else {
+    addressed_level()
+  }
+}
+
+fn first_game(opened: Level) -> Game {
+  if kept_game.load() is some((kept, attempt)) and kept == opened {
+    attempt
+  } else {
+    Game(opened.street())
+  }
+}
+
+task keep_game {
+  restart on @level, @game
+
+  loop {
+    kept_game.save(@level, @game)
+
+    // Back can wake this page as it was, after a later one in the tab has saved its own game.
+    await Window.wait_for(["pageshow"])
+  }
 }
 
 task follow_address {

@@ -1,6 +1,6 @@
 import random
-import test_tabs { BrowserTab }
-import ./helpers { open_page, play, score, street_in_play }
+import test_tabs { BrowserTab, css, role, wait }
+import ./helpers { open_page, play, score, street_in_play, verdicts }
 import ./rules/model
 
 with test_tabs
@@ -81,4 +81,69 @@ test "each tab's street is the one that its moves lead to, whenever it's reloade
     expect score(player.tab)[0] == "Moves {player.streets.size - 1}"
     expect street_in_play(player.tab) == player.streets.last()
   }
+}
+
+test "a watched route stays where a reload stopped it, and the workshop's buttons begin afresh" {
+  set_time_limit(2m)
+  tab = open_page("/?street=Wyy___-E_brr_-E_b___")
+  for control in ["Advance lane 1", "Examine or change it"] { tab.click(control) }
+  _ = verdicts(tab)
+  tab.click("Watch the route to yellow")
+  expect score(tab) == ["Moves 0"]
+
+  // A phone reloads the tabs that are out of sight.
+  tab.hide()
+  wait(3s)
+  tab.reload()
+  tab.show()
+  tab.set_frame_rate(2)
+  wait(3s)
+  expect score(tab) == ["Moves 2"] and not tab.is_visible(css(".hint"))
+
+  for control in ["Lay out a street", "Play this street"] { tab.click(control) }
+  tab.reload()
+  expect score(tab) == ["Moves 0"]
+}
+
+test "a kept game that's damaged gives way to the start, which plays as usual" {
+  set_time_limit(2m)
+  intact = `{"puzzle":1,"start":"Eyyr_-E__b_","moves":[1]}`
+  tab = open_page("/?puzzle=2")
+  for kept in [
+    intact,
+    "",
+    intact.replace("]}", ""),
+    intact.replace("[1]", "[1,2]"),
+    intact.replace("[1]", "[1,-1]"),
+    intact.replace("[1]", "[1,0.5]"),
+    // The second of these moves wins.
+    intact.replace("[1]", "[1,0,0]"),
+    intact.replace(":1,", ":12,"),
+    intact.replace("Eyyr_", "Eyr__"),
+    intact.replace("Eyyr_", "yyr"),
+  ] {
+    tab.store(:session, "game", kept, is_heard: false)
+    tab.reload()
+    if kept == intact {
+      expect score(tab)[0] == "Moves 1" and street_in_play(tab) == "Eyyr_-E___b"
+      continue
+    }
+
+    expect (kept, score(tab)[0], street_in_play(tab)) == (kept, "Moves 0", "Eyyr_-E__b_")
+    play(tab, [1])
+    expect street_in_play(tab) == "E_yrr-E__r_" and tab.count(role(:alert)) == 0
+  }
+}
+
+test "when nothing can be kept, the game plays as usual, and a reload opens it at its start" {
+  set_time_limit(2m)
+  tab = open_page("/?puzzle=8")
+  play(tab, [1])
+  tab.set_storage_full(true)
+  play(tab, [2, 3])
+  expect score(tab)[0] == "Moves 3" and tab.count(role(:alert)) == 0
+  tab.reload()
+  expect score(tab)[0] == "Moves 0"
+  play(tab, [1])
+  expect score(tab)[0] == "Moves 1"
 }

@@ -14,7 +14,7 @@ test "the best result is kept, and a worse one doesn't replace it" {
   tab.click("Play again")
   play(tab, [1, 3, 3, 1, 1])
   tab.reload()
-  expect score(tab) == ["Moves 0", "Par 4", "Best 4"]
+  expect score(tab) == ["Moves 5", "Par 4", "Best 4"]
   expect tab.is_visible("Puzzle 6: Any Color You Like, solved at par")
   expect tab.count(css(".solved")) == 1
 }

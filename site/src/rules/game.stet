@@ -18,6 +18,21 @@ pub fn Game.new(start: Street) -> Game {
   Game { start, moves: [], street: start }
 }
 
+// The game after these moves. It's none if one has no lane, or comes after the street has matched.
+pub fn Game.replayed(start: Street, moves: [Int]) -> Game? {
+  claim if result is some(game) { game.start == start and game.moves == moves }
+  claim (result is not none) == every done in 0..moves.size {
+    start.has_lane(moves[done]) and end_of(start, moves[..done]).matching_color() is none
+  }
+
+  var game = Game(start)
+  for lane in moves {
+    if not game.advance(lane) { return none }
+  }
+
+  game
+}
+
 pub fn Game.is_won(self) -> Bool {
   claim result == any color: Color { @street.is_all(color) }
 

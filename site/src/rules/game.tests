@@ -21,3 +21,9 @@ test "undoing every move goes back through the same streets" (seed: Seed, lanes:
   for street in reverse earlier { expect game.undo() is not none and game.street == street }
   expect game.undo() is none
 }
+
+test "a game is replayed whole, or not at all" {
+  start = street_of("Er___-E__y_")
+  expect Game.replayed(start, [0, 0])?.street == street_of("E__b_-E__b_")
+  expect Game.replayed(start, [0, 2]) is none and Game.replayed(start, [0, 0, 0]) is none
+}
