@@ -13,6 +13,7 @@ test "a puzzle can be played by keys alone" {
   expect tab.is_visible("Advance lane 2. That leads to all red in 3 moves.")
   for key in ["2", "1", "1"] { tab.press(key) }
   expect tab.is_visible("All red in 3 moves")
+  wait(1.5s)
   tab.press("enter")
   expect tab.address() == "/?puzzle=4"
 }

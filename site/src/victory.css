@@ -26,7 +26,8 @@ p {
   color: #c3cddd;
 }
 
-/* The card waits for the last move to play out, and takes no press while it's unseen. */
+/* The card waits for the last move to play out, and takes no press while it's unseen.
+   victory.stet keeps the keys off it for about as long. */
 @media (prefers-reduced-motion: no-preference) {
   .victory {
     animation: rise 0.5s ease-out 0.9s backwards;

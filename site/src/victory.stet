@@ -8,6 +8,17 @@ import ./wording
 pub view Victory(color: Color) {
   live moves = playing.game.moves.size
 
+  // Until it has been seen, its buttons can't get the focus, and so take no key.
+  var is_seen = false
+  live tab_index = if @is_seen { 0 } else { -1 }
+
+  task wait_to_be_seen {
+    // The styles have faded it in by then. With less motion it's there at once, and only the second
+    // half of a double press has to be sat out.
+    await sleep(if Window.matches_media("(prefers-reduced-motion: reduce)") { 0.3s } else { 1.2s })
+    @is_seen = true
+  }
+
   <div class="victory">
     <Swatch color={color}/>
     <div role="status">
@@ -23,9 +34,14 @@ pub view Victory(color: Color) {
       }
     </div>
     <div class="row">
-      <button on.click={playing.start_over()}>"Play again"</button>
+      <button tabindex={@tab_index} on.click={playing.start_over()}>"Play again"</button>
       if playing.level.next() is some(next) {
-        <button class="primary" autofocus on.click={router.push(next.address())}>
+        <button
+          class="primary"
+          tabindex={@tab_index}
+          autofocus={@is_seen}
+          on.click={router.push(next.address())}
+        >
           "Next puzzle"
         </button>
       }
