@@ -107,6 +107,20 @@ test "a hint that's asked for during a route stays, and is about the street that
   expect score(tab)[0] == "Moves 0" and tab.is_visible(hint)
 }
 
+test "opening the help stops a route that's being watched" {
+  set_time_limit(5m)
+  tab = open_draft("Ey_y_b_y_-Wr___bbyr-Err__ry__")
+  expect last_verdicts(tab)[2] == "11 moves"
+  tab.click("Watch the route to blue")
+  wait(3s)
+  expect score(tab)[0] == "Moves 2"
+  tab.click("How to play")
+  wait(5s)
+  tab.click("Close")
+  wait(5s)
+  expect score(tab)[0] == "Moves 2"
+}
+
 test "no button of the game, and no key, leaves the page making moves of its own" {
   set_time_limit(5m)
   tab = open_draft("Wyy___-E_brr_-E_b___")
