@@ -18,6 +18,9 @@ pub type Order =
 
 pub var shows_help = false
 
+// No move is made behind the help, however it was opened.
+tested claim not (@shows_help and playing.is_watching)
+
 pub fn set_help(is_shown: Bool) { @shows_help = is_shown }
 
 pub live all = (if address.is_in_workshop { workshop_commands() } else { play_commands() })

@@ -128,11 +128,11 @@ test "no button of the game, and no key, leaves the page making moves of its own
   tab.click("Watch the route to yellow")
 
   // These are read from the page, so that a new one is tried too.
-  buttons = tab.texts(css(".toolbar button")) + ["Advance lane 1"]
+  buttons = tab.texts(css(".toolbar button")) + ["Advance lane 1", "How to play"]
   tab.click("How to play")
-  keys = tab.texts(css("dialog kbd")).filter(key => key != "?")
+  keys = tab.texts(css("dialog kbd"))
   tab.press("escape")
-  expect buttons.size >= 4 and keys.size >= 6
+  expect buttons.size >= 5 and keys.size >= 7
 
   for control in buttons + keys {
     tab.click("Lay out a street")
@@ -142,6 +142,7 @@ test "no button of the game, and no key, leaves the page making moves of its own
     before = score(tab)
     wait(3s)
     expect (control, score(tab)) == (control, before)
+    tab.press("escape")
   }
 }
 
