@@ -21,7 +21,10 @@ pub var shows_help = false
 // No move is made behind the help, however it was opened.
 tested claim not (@shows_help and playing.is_watching)
 
-pub fn set_help(is_shown: Bool) { @shows_help = is_shown }
+pub fn set_help(is_shown: Bool) {
+  if is_shown { playing.stop_watching() }
+  @shows_help = is_shown
+}
 
 pub live all = (if address.is_in_workshop { workshop_commands() } else { play_commands() })
   + [Command { id: Order.help, label: "How to play", keys: "?" }]
@@ -57,6 +60,6 @@ pub fn run(order: Order) {
     :pick_brush(brush) => drafting.pick_brush(brush)
     :undo_edit => drafting.take_back()
     :shuffle => drafting.shuffle()
-    :help => @shows_help = true
+    :help => set_help(true)
   }
 }
