@@ -57,6 +57,7 @@ pub fn Finding.route(self) -> List<Int>? {
 // The "at least" figure, which a finding has while its route or its shortest route is undecided.
 pub fn Finding.fewest(self) -> Int? {
   claim (result is none) == (self is :impossible | :shortest(_) | :ran_out(_))
+  claim if self is :reachable(_, fewest) | :undecided(fewest) { result == fewest }
 
   match self {
     :reachable(_, fewest) | :undecided(fewest) => fewest
