@@ -130,7 +130,7 @@ pub type Inquiry {
 }
   claim match @stage {
     :surveying(survey) => survey.start == @street
-      and survey.color == @color
+      and survey.goal == :one(@color)
       and not remainders.rule_out(@street, @color)
     :scouting(scout, fewest) => scout.start == @street
       and scout.color == @color
@@ -151,7 +151,7 @@ pub fn Inquiry.new(street: Street, color: Color, limits: Limits = Limits {}) -> 
   } else if street.is_all(color) {
     :finished(:shortest([]))
   } else {
-    :surveying(Survey(street, color))
+    :surveying(Survey(street, :one(color)))
   }
 
   Inquiry { street, color, limits, stage }
@@ -180,7 +180,7 @@ pub fn Inquiry.work(edit self) -> Finding? {
   claim result is not none or @work_left() < old @work_left()
 
   next = match edit @stage {
-    :surveying(survey) => survey_on(edit survey, @limits)
+    :surveying(survey) => survey_on(edit survey, @color, @limits)
     :scouting(scout, fewest) => scout_on(edit scout, fewest, @limits)
     :finished(finding) => return finding
   }
@@ -190,7 +190,7 @@ pub fn Inquiry.work(edit self) -> Finding? {
 }
 
 // These two return the next stage, if the search is over.
-fn survey_on(edit survey: Survey, limits: Limits) -> Stage? {
+fn survey_on(edit survey: Survey, color: Color, limits: Limits) -> Stage? {
   for _ in 0..survey_steps_at_once {
     match survey.step() {
       :found(route) => return :finished(:shortest(route))
@@ -200,7 +200,7 @@ fn survey_on(edit survey: Survey, limits: Limits) -> Stage? {
 
     if survey.seen_count() >= limits.survey_size {
       proof nothing_is_nearer(survey)
-      return :scouting(Scout(survey.start, survey.color), survey.depth + 1)
+      return :scouting(Scout(survey.start, color), survey.depth + 1)
     }
   }
 

@@ -5,7 +5,7 @@ import ./survey { Survey }
 // The length of the shortest route to this color, if that's no more than `limit`.
 fn fewest_moves(street: Street, color: Color, limit: Int) -> Int? {
   if remainders.rule_out(street, color) { return none }
-  var survey = Survey(street, color)
+  var survey = Survey(street, :one(color))
   while survey.depth < limit {
     match survey.step() {
       :found(route) => return route.size

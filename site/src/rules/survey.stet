@@ -7,11 +7,31 @@ import ./route {
 }
 import ./street { Street }
 
+pub type Goal = one(Color) | any_color
+
+pub spec fn Goal.allows(self, color: Color) -> Bool { self is :any_color or self == :one(color) }
+
+pub fn Goal.is_met_by(self, street: Street) -> Bool {
+  claim result == any color: Color { @allows(color) and street.is_all(color) }
+
+  match self {
+    :one(color) => street.is_all(color)
+    :any_color => street.matching_color() is not none
+  }
+}
+
+// Whether no route of fewer moves meets the goal.
+pub spec fn Goal.takes_at_least(self, start: Street, moves: Int) -> Bool {
+  every color: Color {
+    if @allows(color) { has_no_route_under(start, color, moves) }
+  }
+}
+
 pub type Step = found(route: List<Int>) | exhausted | unfinished
 
 pub type Survey {
   pub readonly start: Street,
-  pub readonly color: Color,
+  pub readonly goal: Goal,
   // Every route of up to this many moves has been tried.
   pub readonly depth: Int,
   // How many moves it takes to come to each street that has been seen.
@@ -21,7 +41,7 @@ pub type Survey {
   next_layer: List<Trail>,
 }
   claim @depth >= 0 and @depths.get(@start) == 0
-  claim every street, moves in @depths { moves <= @depth + 1 and not street.is_all(@color) }
+  claim every street, moves in @depths { moves <= @depth + 1 and not @goal.is_met_by(street) }
   claim every street, moves in @depths { leads_to(@start, street, moves) }
   claim every trail in @layer { trail.is_from(@start) and trail.route.size == @depth }
   claim every trail in @next_layer { trail.is_from(@start) and trail.route.size == @depth + 1 }
@@ -38,13 +58,13 @@ spec fn is_within(depths: Map<Street, Int>, street: Street, limit: Int) -> Bool 
   depths.get(street) is some(moves) and moves <= limit
 }
 
-pub fn Survey.new(start: Street, color: Color) -> Survey {
-  require not start.is_all(color)
-  claim result.start == start and result.color == color
+pub fn Survey.new(start: Street, goal: Goal) -> Survey {
+  require not goal.is_met_by(start)
+  claim result.start == start and result.goal == goal
 
   var depths = Map<Street, Int>()
   depths[start] = 0
-  Survey { start, color, depth: 0, depths, layer: [Trail { street: start }], next_layer: [] }
+  Survey { start, goal, depth: 0, depths, layer: [Trail { street: start }], next_layer: [] }
 }
 
 pub fn Survey.seen_count(self) -> Int {
@@ -61,15 +81,16 @@ pub spec fn Survey.steps_left(self, size: Int) -> Int {
 
 // Tries every move from one more street.
 pub fn Survey.step(edit self) -> Step {
-  claim @start == old @start and @color == old @color
+  claim @start == old @start and @goal == old @goal
   claim match result {
-    :found(route) =>
-      solves(@start, route, @color) and has_no_route_under(@start, @color, route.size)
-    :exhausted => has_no_route(@start, @color) and has_arrangements_in_all(@start, @seen_count())
+    :found(route) => (any color: Color { @goal.allows(color) and solves(@start, route, color) })
+      and @goal.takes_at_least(@start, route.size)
+    :exhausted => (every color: Color { not @goal.allows(color) or has_no_route(@start, color) })
+      and has_arrangements_in_all(@start, @seen_count())
     :unfinished => every size: Int { @steps_left(size) < (old self).steps_left(size) }
   }
 
-  prove has_no_route_under(@start, @color, @depth + 1) by { nothing_is_nearer(self) }
+  prove @goal.takes_at_least(@start, @depth + 1) by { nothing_is_nearer(self) }
 
   // The street stays in its layer until the end, so that an early return loses nothing.
   trail = copy (@layer.last() else return @go_deeper())
@@ -82,7 +103,7 @@ pub fn Survey.step(edit self) -> Step {
 
     next = trail.extended(lane)
     if @depths.has(next.street) { continue }
-    if next.street.is_all(@color) { return :found(next.route) }
+    if @goal.is_met_by(next.street) { return :found(next.route) }
     @depths[next.street] = @depth + 1
     @next_layer.push(next)
   }
@@ -117,10 +138,10 @@ proof fn has_seen(survey: Survey, route: [Int]) {
 }
 
 pub proof fn nothing_is_nearer(survey: Survey) {
-  claim has_no_route_under(survey.start, survey.color, survey.depth + 1)
+  claim survey.goal.takes_at_least(survey.start, survey.depth + 1)
 
   prove every route: List<Int> {
-    route.size > survey.depth or not end_of(survey.start, route).is_all(survey.color)
+    route.size > survey.depth or not survey.goal.is_met_by(end_of(survey.start, route))
   } by {
     has_seen(survey, route)
   }
