@@ -118,7 +118,7 @@ pub fn Finding.joined(self, later: Finding) -> Finding {
 pub data Limits { survey_size: Int = 40_000, scout_depth: Int = 80, scout_width: Size = 250 }
 
 // This many steps of a survey take about as long as one of a scout, which is about a frame.
-const survey_steps_at_once = 250
+pub const survey_steps_at_once = 250
 
 type Stage = surveying(Survey) | scouting(Scout, fewest: Int) | finished(Finding)
 

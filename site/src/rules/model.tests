@@ -63,3 +63,8 @@ pub fn fewest_moves(moves_to: Map<Text, Int>, color: u8) -> Int? {
 
   none
 }
+
+// The fewest moves to any one color, among these arrangements.
+pub fn par(moves_to: Map<Text, Int>) -> Int? {
+  "ryb".bytes.filter_map(color => fewest_moves(moves_to, color)).min()
+}

@@ -1,0 +1,135 @@
+// A street's par is the fewest moves from its start to any one color. It's worked out a little at a
+// time, so that the page can go on drawing.
+import ./color { Color }
+import ./inquiry { survey_steps_at_once }
+import ./remainders
+import ./route {
+  follow, has_arrangements_in_all, has_arrangements_within, has_no_route, has_no_win_under, solves,
+}
+import ./street { Street }
+import ./survey { Survey, nothing_is_nearer }
+
+pub type Par =
+  | known(color: Color, route: List<Int>)
+  | matched
+  // The remainders rule out every color.
+  | ruled_out
+  // The survey saw every street that this one leads to.
+  | ran_out(seen: Int)
+  // The survey gave up. If there's a route, it has at least `fewest` moves.
+  | undecided(fewest: Int)
+
+// Everything that the page tells the player of a par.
+pub spec fn Par.is_true_of(self, street: Street) -> Bool {
+  (self is :matched) == (any color: Color { street.is_all(color) })
+    and (self is :ruled_out) == (every color: Color { remainders.rule_out(street, color) })
+    and match self {
+      :known(color, route) => solves(street, route, color) and has_no_win_under(street, route.size)
+      :matched => true
+      :ruled_out => every color: Color { has_no_route(street, color) }
+      :ran_out(seen) => (every color: Color { has_no_route(street, color) })
+        and has_arrangements_in_all(street, seen)
+      :undecided(fewest) => has_no_win_under(street, fewest)
+    }
+}
+
+// Whether it's settled, or so many arrangements are within its "at least" figure.
+pub spec fn Par.looked_at(self, street: Street, count: Int) -> Bool {
+  if self is :undecided(fewest) { has_arrangements_within(street, count, fewest) }
+}
+
+// The figure that the page shows as par.
+pub fn Par.moves(self) -> Int? {
+  claim (result is not none) == (self is :known(_, _))
+
+  // Some route wins in that many moves, and none in fewer.
+  claim every street: Street {
+    if @is_true_of(street) and result is some(moves) { has_par(street, moves) }
+  }
+
+  if self is :known(_, route) { route.size } else { none }
+}
+
+pub spec fn has_par(street: Street, moves: Int) -> Bool {
+  has_no_win_under(street, moves)
+    and (any route: List<Int> {
+      route.size == moves and (any color: Color { solves(street, route, color) })
+    })
+}
+
+// The par that a shortest route gives.
+pub fn by_route(street: Street, route: [Int]) -> Par {
+  proved require any color: Color { solves(street, route, color) }
+  proved require has_no_win_under(street, route.size) and street.matching_color() is none
+  claim result.is_true_of(street) and result.moves() == route.size
+
+  color = follow(street, route).matching_color() else panic("the route doesn't win")
+  :known(color, route)
+}
+
+type Stage = surveying(Survey) | finished(Par)
+
+// It gives up once it has seen `limit` arrangements.
+pub type ParSearch { pub readonly street: Street, pub readonly limit: Int, stage: Stage }
+  claim match @stage {
+    :surveying(survey) => survey.start == @street
+      and survey.goal is :any_color
+      and (any color: Color { not remainders.rule_out(@street, color) })
+    :finished(par) => par.is_true_of(@street) and par.looked_at(@street, @limit)
+  }
+
+pub fn ParSearch.new(street: Street, limit: Int) -> ParSearch {
+  claim result.street == street and result.limit == limit
+
+  stage: Stage = if street.matching_color() is not none {
+    :finished(:matched)
+  } else if Color.all.all(color => remainders.rule_out(street, color)) {
+    :finished(:ruled_out)
+  } else {
+    :surveying(Survey(street, :any_color))
+  }
+
+  ParSearch { street, limit, stage }
+}
+
+// No more calls of `work` than this are left before there's an answer.
+pub spec fn ParSearch.work_left(self) -> Int {
+  claim result >= 0
+
+  if @stage is :surveying(survey) { 1 + max(0, survey.steps_left(@limit)) } else { 0 }
+}
+
+// Does a little more of the work, and returns the answer once there is one.
+pub fn ParSearch.work(edit self) -> Par? {
+  claim @street == old @street and @limit == old @limit
+  claim if result is some(par) { par.is_true_of(@street) and par.looked_at(@street, @limit) }
+
+  // So a search always comes to an answer.
+  claim terminates
+  claim result is not none or @work_left() < old @work_left()
+
+  answer = match edit @stage {
+    :surveying(survey) => survey_on(edit survey, @limit)
+    :finished(par) => return par
+  }
+
+  if answer is some(par) { @stage = :finished(par) }
+  none
+}
+
+fn survey_on(edit survey: Survey, limit: Int) -> Par? {
+  for _ in 0..survey_steps_at_once {
+    match survey.step() {
+      :found(route) => return by_route(survey.start, route)
+      :exhausted => return :ran_out(survey.seen_count())
+      :unfinished => {}
+    }
+
+    if survey.seen_count() >= limit {
+      proof nothing_is_nearer(survey)
+      return :undecided(survey.depth + 1)
+    }
+  }
+
+  none
+}
