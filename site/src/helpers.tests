@@ -32,6 +32,18 @@ pub fn street_in_play(tab: BrowserTab) -> Text {
 
 pub fn heading(tab: BrowserTab) -> Text { tab.texts(css(".briefing h2")).join("") }
 
+pub fn is_working_out_par(tab: BrowserTab) -> Bool {
+  tab.has_text(css(".briefing"), "Working out par…")
+}
+
+// What the briefing says of par, once the search is over.
+pub fn par_words(tab: BrowserTab) -> Text {
+  expect becomes_true(60s, () => not is_working_out_par(tab))
+  tab.texts(css(".par")).join("")
+}
+
+pub fn card(tab: BrowserTab) -> Text { tab.texts(css(".victory [role=status]")).join("") }
+
 pub fn ask_for_hint(tab: BrowserTab) -> Text {
   tab.click("Hint")
   expect becomes_true(30s, () => not tab.is_visible("Looking for a way…"))

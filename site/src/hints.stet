@@ -3,6 +3,7 @@ import ./playing
 import ./rules/color { Color }
 import ./rules/hint_book { HintBook }
 import ./rules/inquiry { Finding }
+import ./rules/par { Par }
 import ./rules/street { Street }
 import ./searching
 
@@ -14,6 +15,8 @@ pub live is_asked = @asked_about == playing.game.street
 
 // It's none until the search is over.
 pub live hint = if @is_asked { @known.get(playing.game.street) } else { none }
+
+pub live is_looking = @is_asked and @hint is none
 
 pub live hinted_lane = if @hint is some(:follow(_, route, _)) { route.first() } else { none }
 
@@ -27,6 +30,12 @@ pub fn learn(street: Street, color: Color, finding: Finding) {
   proved require finding.is_true_of(street, color)
 
   @known.learn(street, color, finding)
+}
+
+pub fn learn_par(street: Street, par: Par) {
+  proved require par.is_true_of(street)
+
+  @known.learn_par(street, par)
 }
 
 task answer {

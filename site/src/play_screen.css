@@ -43,6 +43,11 @@
   text-align: center;
 }
 
+.briefing .par {
+  margin-top: 6px;
+  color: #ffe6b3;
+}
+
 .score {
   display: flex;
   gap: 26px;

@@ -7,6 +7,7 @@ import ./hints
 import ./lane_sign
 import ./ledger { Ledger }
 import ./paint/scene { Scene }
+import ./pars
 import ./playing
 import ./progress
 import ./puzzle_list { PuzzleList }
@@ -97,8 +98,8 @@ view Toolbar() {
   <div class="toolbar">
     <dl class="score">
       <div><dt>"Moves"</dt><dd>"{playing.game.moves.size}"</dd></div>
+      if pars.moves is some(par) { <div><dt>"Par"</dt><dd>"{par}"</dd></div> }
       if playing.level.as_puzzle() is some(puzzle) {
-        <div><dt>"Par"</dt><dd>"{puzzle.par}"</dd></div>
         if progress.best(puzzle) is some(best) { <div><dt>"Best"</dt><dd>"{best}"</dd></div> }
       }
     </dl>
@@ -123,8 +124,13 @@ view Briefing() {
       <p>{puzzle.note}</p>
     } else {
       <h2>"A Side Street"</h2>
-      <p>
-        "This one was laid out by hand, so it may have no answer. Press a lane to walk it one step, and try to make every umbrella match."
+      <p>"Press a lane to walk it one step, and try to make every umbrella match."</p>
+      <p class="par" role="status">
+        if pars.finding is some(found) {
+          {wording.par(found)}
+        } else {
+          "Working out par… This one may have no answer."
+        }
       </p>
       <button class="link" on.click={drafting.adopt(playing.game.start)}>
         "Examine or change it"

@@ -1,6 +1,6 @@
 import random
 import test_tabs { BrowserTab, css, role, wait }
-import ./helpers { open_page, play, score, street_in_play, verdicts }
+import ./helpers { open_page, par_words, play, score, street_in_play, verdicts }
 import ./rules/model
 
 with test_tabs
@@ -89,7 +89,8 @@ test "a watched route stays where a reload stopped it, and the workshop's button
   for control in ["Advance lane 1", "Examine or change it"] { tab.click(control) }
   _ = verdicts(tab)
   tab.click("Watch the route to yellow")
-  expect score(tab) == ["Moves 0"]
+  _ = par_words(tab)
+  expect score(tab) == ["Moves 0", "Par 4"]
 
   // A phone reloads the tabs that are out of sight.
   tab.hide()
@@ -98,11 +99,12 @@ test "a watched route stays where a reload stopped it, and the workshop's button
   tab.show()
   tab.set_frame_rate(2)
   wait(3s)
-  expect score(tab) == ["Moves 2"] and not tab.is_visible(css(".hint"))
+  expect score(tab) == ["Moves 2", "Par 4"] and not tab.is_visible(css(".hint"))
 
   for control in ["Lay out a street", "Play this street"] { tab.click(control) }
   tab.reload()
-  expect score(tab) == ["Moves 0"]
+  _ = par_words(tab)
+  expect score(tab) == ["Moves 0", "Par 4"]
 }
 
 test "a kept game that's damaged gives way to the start, which plays as usual" {

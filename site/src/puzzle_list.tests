@@ -1,5 +1,5 @@
 import test_tabs { css, role }
-import ./helpers { heading, open_page, painted, play, score }
+import ./helpers { heading, open_page, painted, par_words, play, score }
 
 with test_tabs
 
@@ -44,12 +44,14 @@ test "choosing a puzzle starts it afresh, and Back returns to the one before" {
   expect heading(tab) == "First Drops"
 }
 
-test "a link can name a street of its own, which has no par" {
+test "a link can name a street of its own, which gets a par" {
   set_time_limit(2m)
   tab = open_page("/?street=Er__-W_b_")
-  expect score(tab) == ["Moves 0"]
+  _ = par_words(tab)
+  expect score(tab) == ["Moves 0", "Par 1"]
   play(tab, [2])
-  expect tab.texts(css(".victory [role=status]")) == ["All yellow in 1 move"]
+  expect tab.texts(css(".victory [role=status]"))
+    == ["All yellow in 1 move That's the fewest possible."]
 }
 
 test "a link that names nothing says so, and shows a puzzle" {

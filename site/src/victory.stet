@@ -1,5 +1,6 @@
 // The card that appears over the avenue when the street matches.
 import router
+import ./pars
 import ./playing
 import ./rules/color { Color }
 import ./swatch { Swatch }
@@ -23,13 +24,9 @@ pub view Victory(color: Color) {
     <Swatch color={color}/>
     <div role="status">
       <h2>"All {color.name} in {wording.moves(@moves)}"</h2>
-      if playing.level.as_puzzle() is some(puzzle) {
+      if pars.moves is some(par) {
         <p>
-          if @moves == puzzle.par {
-            "That's the fewest possible."
-          } else {
-            "It can be done in {puzzle.par}."
-          }
+          if @moves == par { "That's the fewest possible." } else { "It can be done in {par}." }
         </p>
       }
     </div>

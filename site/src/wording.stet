@@ -1,7 +1,9 @@
 // The sentences in which the page describes a street.
 import ./rules/advice { Advice }
 import ./rules/color { Color }
+import ./rules/grade
 import ./rules/inquiry { Finding }
+import ./rules/par { Par }
 import ./rules/remainders { remainder }
 import ./rules/route { has_no_route, has_no_route_under, has_no_win_under }
 import ./rules/street { Heading, Lane, Street }
@@ -132,6 +134,29 @@ pub fn reason(finding: Finding, street: Street, color: Color) -> Text {
     :ran_out(_) if Color.all.all(it => street.count(it) == 0) => "There are no umbrellas yet."
     :ran_out(seen) => "The remainders allow it, but the search tried every arrangement that follows from this one ({seen.with_commas()} in all)."
     :undecided(fewest) => "The remainders allow it, but the search gave up. If there's a route, it takes at least {moves(fewest)}."
+  }
+}
+
+// What the briefing says of a street's par.
+pub fn par(found: Par) -> Text {
+  claim result.starts_with("There's no par") == (found is :matched | :ruled_out | :ran_out(_))
+  claim result.contains("may have no answer") == (found is :undecided(_))
+  claim match found {
+    :known(_, route) => result.starts_with("This one is a {grade.of_par(route.size).title},")
+      and result.ends_with(" {moves(route.size)}.")
+    :matched => result.contains("matches already")
+    :ruled_out => result.contains("the remainders rule out every color")
+    :ran_out(seen) => result.ends_with(" ({seen.with_commas()} in all).")
+    :undecided(fewest) => result.ends_with(" at least {moves(fewest)}.")
+  }
+
+  match found {
+    :known(_, route) =>
+      "This one is a {grade.of_par(route.size).title}, with a par of {moves(route.size)}."
+    :matched => "There's no par, since the street matches already."
+    :ruled_out => "There's no par, since the remainders rule out every color."
+    :ran_out(seen) => "There's no par, since the search found no route, and tried every arrangement ({seen.with_commas()} in all)."
+    :undecided(fewest) => "Par is undecided, and this one may have no answer. If there's a route, it takes at least {moves(fewest)}."
   }
 }
 

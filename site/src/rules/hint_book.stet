@@ -6,6 +6,7 @@
 import ./advice { Advice }
 import ./color { Color }
 import ./inquiry { Finding }
+import ./par { Par }
 import ./remainders
 import ./route { end_of, has_no_win_under, is_far_from_a_win, solves }
 import ./street { Street }
@@ -78,6 +79,18 @@ pub fn HintBook.learn(edit self, start: Street, color: Color, finding: Finding) 
   claim keeps_promises(old @hints, @hints)
 
   if finding.route() is some(route) { @remember_route(start, color, route, false) }
+}
+
+// Takes the route behind a par, which needs no search of its own to be called the shortest.
+pub fn HintBook.learn_par(edit self, start: Street, par: Par) {
+  proved require par.is_true_of(start)
+  claim if par.moves() is some(moves) {
+    @get(start) is some(:follow(_, route, true)) and route.size == moves
+  }
+
+  claim keeps_promises(old @hints, @hints)
+
+  if par is :known(color, route) { @remember_route(start, color, route, true) }
 }
 
 // A route is replaced only by a shorter one or the shortest, so that no earlier promise is broken.

@@ -38,6 +38,10 @@ pub spec fn Par.looked_at(self, street: Street, count: Int) -> Bool {
   if self is :undecided(fewest) { has_arrangements_within(street, count, fewest) }
 }
 
+// README.md's figure is apart from the limit that the code uses, so that cutting that breaks a
+// claim.
+pub spec fn Par.looked_far_enough(self, street: Street) -> Bool { @looked_at(street, 250_000) }
+
 // The figure that the page shows as par.
 pub fn Par.moves(self) -> Int? {
   claim (result is not none) == (self is :known(_, _))

@@ -1,0 +1,37 @@
+// The par of the street in play.
+import ./address
+import ./hints
+import ./playing
+import ./rules/par { Par, ParSearch }
+import ./rules/par_book { ParBook }
+import ./rules/street { Street }
+
+const survey_size = 250_000
+
+var known = ParBook()
+
+// It's none while the search is going on, and a puzzle needs none.
+pub live finding = @known.get(playing.level.street())
+
+pub live moves = playing.level.as_puzzle()?.par else @finding?.moves()
+
+pub fn learn(street: Street, par: Par) {
+  proved require par.is_true_of(street) and par.looked_far_enough(street)
+
+  @known.remember(street, par)
+  hints.learn_par(street, par)
+}
+
+task work_out {
+  run while not address.is_in_workshop
+  restart on playing.level
+
+  :custom(street) = copy playing.level else return
+  if @known.get(street) is not none { return }
+  var search = ParSearch(street, survey_size)
+  loop {
+    // The player is waiting for a hint and not for this, so a hint's search goes first.
+    if not hints.is_looking and search.work() is some(par) { return learn(street, par) }
+    await sleep(1ms)
+  }
+}

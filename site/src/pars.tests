@@ -1,0 +1,68 @@
+import test_tabs { css, wait }
+import ./helpers { ask_for_hint, card, is_working_out_par, open_page, par_words, play, score }
+
+with test_tabs
+
+// A hint's own search finds 80 moves here, and the shortest route has 11.
+const far = "/?street=Ey_y_b_y_-Wr___bbyr-Err__ry__"
+
+test "par is the start's, whatever is played meanwhile, and hints learn that it's the shortest" {
+  set_time_limit(5m)
+  tab = open_page(far)
+  play(tab, [1])
+  expect score(tab) == ["Moves 1"] and is_working_out_par(tab)
+  expect tab.has_text(css(".briefing"), "may have no answer")
+
+  expect par_words(tab) == "This one is a Downpour, with a par of 11 moves."
+  expect score(tab) == ["Moves 1", "Par 11"]
+  expect not tab.has_text(css(".briefing"), "may have no answer")
+  tab.click("Undo")
+  expect ask_for_hint(tab) == "Advance lane 3. That leads to all blue in 11 moves."
+}
+
+test "a hint doesn't wait for par, and gets better when that comes" {
+  set_time_limit(5m)
+  tab = open_page(far)
+  expect ask_for_hint(tab).ends_with("all blue in 80 moves.") and is_working_out_par(tab)
+  _ = par_words(tab)
+  expect tab.is_visible("Advance lane 3. That leads to all blue in 11 moves.")
+}
+
+test "a street without a par says why" {
+  set_time_limit(5m)
+  (code, words) = each(
+    ("Erry-W___", "There's no par, since the remainders rule out every color."),
+    (
+      "E_yrr-E__r_",
+      "There's no par, since the search found no route, and tried every arrangement (152 in all).",
+    ),
+    ("Err_-W_r_", "There's no par, since the street matches already."),
+    (
+      "Wr_y_y__-E___rb_r-W_br_yy_",
+      "Par is undecided, and this one may have no answer. If there's a route, it takes at least 15 moves.",
+    ),
+  )
+
+  tab = open_page("/?street={code}")
+  expect par_words(tab) == words and score(tab) == ["Moves 0"]
+}
+
+test "leaving a street ends its search, and coming back begins it again" {
+  set_time_limit(5m)
+  tab = open_page(far)
+  tab.click(each("Puzzle 3: Round the Block", "Lay out a street"))
+  wait(10s)
+  expect not score(tab).has("Par 11")
+  tab.back()
+  expect is_working_out_par(tab) and score(tab) == ["Moves 0"]
+  expect par_words(tab).ends_with(" 11 moves.")
+}
+
+test "the card compares a win with par once that's known" {
+  set_time_limit(5m)
+  tab = open_page(far)
+  play(tab, [3, 2, 2, 2, 1, 1, 3, 1, 1, 2, 2])
+  expect is_working_out_par(tab) and card(tab) == "All blue in 11 moves"
+  _ = par_words(tab)
+  expect card(tab) == "All blue in 11 moves That's the fewest possible."
+}
