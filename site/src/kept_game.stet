@@ -9,7 +9,7 @@ import ./rules/notation
 const key = "game"
 
 // The street in play isn't kept. It's worked out from the moves, so the two can't disagree.
-data Kept { puzzle: Int?, start: Text, moves: List<Int> }
+data Kept { puzzle: Int?, start: Text, moves: List<Int>, watched: Int? = none }
 Kept is Json { is_saved = true }
 
 pub fn save(played: Level, attempt: Game) {
@@ -17,6 +17,7 @@ pub fn save(played: Level, attempt: Game) {
     puzzle: if played is :puzzle(index) { index } else { none },
     start: notation.write(attempt.start),
     moves: attempt.moves,
+    watched: attempt.watched,
   }
 
   // No game is better than an earlier state of it, or one that the player has left.
@@ -35,5 +36,8 @@ pub fn load() -> (Level, Game)? {
 
   // The puzzles may have been rearranged since.
   if played.street() != start { return none }
-  (played, try Game.replayed(start, kept.moves))
+
+  // An earlier page didn't say which moves were Watch's. It could have made any but a puzzle's.
+  watched = kept.watched else if played is :puzzle(_) { 0 } else { kept.moves.size }
+  (played, try Game.replayed(start, kept.moves, watched))
 }

@@ -89,7 +89,7 @@ action play_out(route: List<Int>) {
 
   for lane in route {
     await sleep(watched_move_time)
-    make_move(lane)
+    make_move(lane, is_watched: true)
   }
 }
 
@@ -98,9 +98,9 @@ pub fn advance(lane: Int) {
   make_move(lane)
 }
 
-fn make_move(lane: Int) {
+fn make_move(lane: Int, is_watched: Bool = false) {
   before = copy @game.street
-  if not @game.advance(lane) { return }
+  if not @game.advance(lane, is_watched: is_watched) { return }
   chimes.play_move(before.pairs(lane))
   @stride = Stride { before, lane, started: Clock.monotonic() }
 

@@ -1,6 +1,6 @@
 import random
 import test_tabs { BrowserTab, css, role, wait }
-import ./helpers { open_page, par_words, play, score, street_in_play, verdicts }
+import ./helpers { card, open_page, par_words, play, score, street_in_play, verdicts }
 import ./rules/model
 
 with test_tabs
@@ -107,6 +107,38 @@ test "a watched route stays where a reload stopped it, and the workshop's button
   expect score(tab) == ["Moves 0", "Par 4"]
 }
 
+test "the card says that a win doesn't count while any of Watch's moves do, across a reload" {
+  set_time_limit(2m)
+  tab = open_page("/?street=Eyyr_-E__b_")
+  tab.click("Examine or change it")
+  _ = verdicts(tab)
+  tab.click("Watch the route to yellow")
+  wait(3s)
+  expect card(tab).ends_with("This win doesn't count, since Watch made moves in it.")
+
+  tab.click("Undo")
+  tab.reload()
+  play(tab, [1])
+  expect card(tab).starts_with("All yellow in 2 moves") and card(tab).contains("doesn't count")
+
+  for _ in 0..2 { tab.click("Undo") }
+  play(tab, [2, 1])
+  _ = par_words(tab)
+  expect card(tab) == "All yellow in 2 moves That's the fewest possible."
+}
+
+test "a game that an earlier page kept goes on, and counts if Watch can't have played in it" {
+  set_time_limit(2m)
+  (address, puzzle) = each(("/?puzzle=2", "1"), ("/?street=Eyyr_-E__b_", "null"))
+  tab = open_page(address)
+  kept = `{"puzzle":PUZZLE,"start":"Eyyr_-E__b_","moves":[1]}`.replace("PUZZLE", puzzle)
+  tab.store(:session, "game", kept, is_heard: false)
+  tab.reload()
+  play(tab, [1])
+  expect card(tab).starts_with("All yellow in 2 moves")
+  expect card(tab).contains("doesn't count") == (puzzle == "null")
+}
+
 test "a kept game that's damaged gives way to the start, which plays as usual" {
   set_time_limit(2m)
   intact = `{"puzzle":1,"start":"Eyyr_-E__b_","moves":[1]}`
@@ -120,6 +152,7 @@ test "a kept game that's damaged gives way to the start, which plays as usual" {
     intact.replace("[1]", "[1,0.5]"),
     // The second of these moves wins.
     intact.replace("[1]", "[1,0,0]"),
+    intact.replace("]}", `],"watched":2}`),
     intact.replace(":1,", ":12,"),
     intact.replace("Eyyr_", "Eyr__"),
     intact.replace("Eyyr_", "yyr"),

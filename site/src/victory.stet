@@ -29,6 +29,7 @@ pub view Victory(color: Color) {
           if @moves == par { "That's the fewest possible." } else { "It can be done in {par}." }
         </p>
       }
+      if playing.game.watched > 0 { <p>"This win doesn't count, since Watch made moves in it."</p> }
     </div>
     <div class="row">
       <button tabindex={@tab_index} on.click={playing.start_over()}>"Play again"</button>

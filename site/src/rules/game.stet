@@ -7,30 +7,40 @@ pub type Game {
   pub readonly start: Street,
   pub readonly moves: List<Int>,
   pub readonly street: Street,
+  // Watch may have made the first so many moves, and the player made the rest.
+  pub readonly watched: Int,
 }
   // The street in play is always the one that the counted moves lead to.
   claim @street == end_of(@start, @moves)
   claim every lane in @moves { @start.has_lane(lane) }
+  claim 0 <= @watched <= @moves.size
 
 pub fn Game.new(start: Street) -> Game {
   claim result.start == start and result.moves.is_empty()
 
-  Game { start, moves: [], street: start }
+  Game { start, moves: [], street: start, watched: 0 }
 }
 
-// The game after these moves. It's none if one has no lane, or comes after the street has matched.
-pub fn Game.replayed(start: Street, moves: [Int]) -> Game? {
-  claim if result is some(game) { game.start == start and game.moves == moves }
-  claim (result is not none) == every done in 0..moves.size {
-    start.has_lane(moves[done]) and end_of(start, moves[..done]).matching_color() is none
+// The game after these moves. It's none if one has no lane, or comes after the street has matched,
+// or if there weren't so many to watch.
+pub fn Game.replayed(start: Street, moves: [Int], watched: Int) -> Game? {
+  claim if result is some(game) {
+    game.start == start and game.moves == moves and game.watched == watched
   }
 
+  claim (result is not none)
+    == (0 <= watched <= moves.size
+      and (every done in 0..moves.size {
+        start.has_lane(moves[done]) and end_of(start, moves[..done]).matching_color() is none
+      }))
+
+  if not (0 <= watched <= moves.size) { return none }
   var game = Game(start)
   for lane in moves {
     if not game.advance(lane) { return none }
   }
 
-  game
+  Game { ..game, watched }
 }
 
 pub fn Game.is_won(self) -> Bool {
@@ -40,14 +50,16 @@ pub fn Game.is_won(self) -> Bool {
 }
 
 // Returns false if there's no such lane, or if the street matches already.
-pub fn Game.advance(edit self, lane: Int) -> Bool {
+pub fn Game.advance(edit self, lane: Int, is_watched: Bool = false) -> Bool {
   claim result == (@start.has_lane(lane) and not old @is_won())
   claim @start == old @start
   claim @moves == if result { old @moves + [lane] } else { old @moves }
+  claim @watched == if result and is_watched { @moves.size } else { old @watched }
 
   if not @street.has_lane(lane) or @is_won() { return false }
   @street = @street.advanced(lane)
   @moves.push(lane)
+  if is_watched { @watched = @moves.size }
   true
 }
 
@@ -56,8 +68,10 @@ pub fn Game.undo(edit self) -> Int? {
   claim result == old @moves.last()
   claim @start == old @start
   claim if result is some(lane) { @moves + [lane] == old @moves } else { @moves.is_empty() }
+  claim @watched == min(old @watched, @moves.size)
 
   lane = try @moves.pop()
   @street = follow(@start, @moves)
+  @watched = min(@watched, @moves.size)
   lane
 }

@@ -24,6 +24,14 @@ test "undoing every move goes back through the same streets" (seed: Seed, lanes:
 
 test "a game is replayed whole, or not at all" {
   start = street_of("Er___-E__y_")
-  expect Game.replayed(start, [0, 0])?.street == street_of("E__b_-E__b_")
-  expect Game.replayed(start, [0, 2]) is none and Game.replayed(start, [0, 0, 0]) is none
+  expect Game.replayed(start, [0, 0], 0)?.street == street_of("E__b_-E__b_")
+  expect Game.replayed(start, [0, 2], 0) is none and Game.replayed(start, [0, 0, 0], 0) is none
+  expect [-1, 0, 2, 3].map(it => Game.replayed(start, [0, 0], it)?.watched) == [none, 0, 2, none]
+}
+
+test "Watch's moves count until Undo has taken them all back" {
+  var game = Game(street_of("Er___-E___y"))
+  for _ in 0..2 { expect game.advance(0, is_watched: true) }
+  expect game.undo() == 0 and game.advance(0) and game.watched == 1
+  expect game.undo() == 0 and game.undo() == 0 and game.advance(0) and game.watched == 0
 }
