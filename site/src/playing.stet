@@ -106,7 +106,7 @@ fn make_move(lane: Int, is_watched: Bool = false) {
 
   color = @game.street.matching_color() else return
   chimes.play_win(color)
-  if @level.as_puzzle() is some(puzzle) { progress.record(puzzle, @game.moves.size) }
+  progress.record(@game)
 }
 
 pub fn undo() {

@@ -107,7 +107,7 @@ test "a watched route stays where a reload stopped it, and the workshop's button
   expect score(tab) == ["Moves 0", "Par 4"]
 }
 
-test "the card says that a win doesn't count while any of Watch's moves do, across a reload" {
+test "a win earns nothing while any of Watch's moves count, even across a reload" {
   set_time_limit(2m)
   tab = open_page("/?street=Eyyr_-E__b_")
   tab.click("Examine or change it")
@@ -115,16 +115,20 @@ test "the card says that a win doesn't count while any of Watch's moves do, acro
   tab.click("Watch the route to yellow")
   wait(3s)
   expect card(tab).ends_with("This win doesn't count, since Watch made moves in it.")
+  expect score(tab) == ["Moves 2", "Par 2"]
 
   tab.click("Undo")
   tab.reload()
   play(tab, [1])
   expect card(tab).starts_with("All yellow in 2 moves") and card(tab).contains("doesn't count")
+  expect street_in_play(tab) == "E_yyy-E___y" and not tab.is_visible("Best")
 
   for _ in 0..2 { tab.click("Undo") }
   play(tab, [2, 1])
   _ = par_words(tab)
   expect card(tab) == "All yellow in 2 moves That's the fewest possible."
+  expect score(tab) == ["Moves 2", "Par 2", "Best 2"]
+  expect tab.is_visible("Puzzle 2: Mind the Gap, solved at par")
 }
 
 test "a game that an earlier page kept goes on, and counts if Watch can't have played in it" {

@@ -1,25 +1,17 @@
-// The player's best result in each puzzle, which the browser keeps.
-import json { Json }
+// The player's best result in each street, which the browser keeps.
 import storage
+import ./rules/game { Game }
 import ./rules/level { PuzzleIndex }
-import ./rules/notation
-import ./rules/puzzles { Puzzle }
+import ./rules/puzzles
+import ./rules/records { Records }
+import ./rules/street { Street }
 
-// The key is a street's code, so a result stays with its street if the puzzles are rearranged.
-data Records { fewest_moves: Map<Text, Int> = Map() }
-Records is Json
+live saved = storage.slot("records", Records())
 
-live records = storage.slot("records", Records {})
+pub fn best(street: Street) -> Int? { @saved.value.best(street) }
 
-pub fn best(puzzle: Puzzle) -> Int? {
-  @records.value.fewest_moves.get(notation.write(puzzle.street))
-}
-
-pub fn record(puzzle: Puzzle, moves: Int) {
-  code = notation.write(puzzle.street)
-  @records.change(it => it.fewest_moves[code] = min(moves, it.fewest_moves.get(code) else moves))
-}
+pub fn record(game: Game) { @saved.change(it => it.record(game)) }
 
 pub fn first_unsolved() -> PuzzleIndex {
-  puzzles.all.find_where(puzzle => best(puzzle) is none) else 0
+  puzzles.all.find_where(puzzle => best(puzzle.street) is none) else 0
 }

@@ -1,5 +1,5 @@
 import test_tabs { css }
-import ./helpers { heading, open_page, play, score }
+import ./helpers { heading, open_page, par_words, play, score }
 
 with test_tabs
 
@@ -17,6 +17,23 @@ test "the best result is kept, and a worse one doesn't replace it" {
   expect score(tab) == ["Moves 5", "Par 4", "Best 4"]
   expect tab.is_visible("Puzzle 6: Any Color You Like, solved at par")
   expect tab.count(css(".solved")) == 1
+}
+
+test "a linked street keeps a best before its par is known" {
+  set_time_limit(2m)
+  tab = open_page("/?street=Ey_y_b_y_-Wr___bbyr-Err__ry__")
+  play(tab, [3, 2, 2, 2, 1, 1, 3, 1, 1, 2, 2])
+  expect score(tab) == ["Moves 11", "Best 11"]
+}
+
+test "results that an earlier page saved are kept, and a link to a puzzle's street shares them" {
+  tab = open_page("/?street=Eyyr_-E__b_")
+  tab.store(:local, "records", `{"fewest_moves":{"Er_y_r_-W_y_r_y-E_b__b_":1,"Eyyr_-E__b_":6}}`)
+  tab.reload()
+  _ = par_words(tab)
+  expect score(tab) == ["Moves 0", "Par 2", "Best 6"]
+  play(tab, [2, 1])
+  expect tab.texts(css(".at-par")) == ["1", "2"]
 }
 
 test "the page opens at the first unsolved puzzle, but stays put when that's solved" {

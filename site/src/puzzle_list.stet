@@ -19,8 +19,8 @@ pub view PuzzleList() {
 
 view PuzzleLink(index: Int, puzzle: Puzzle) {
   live level = Level.puzzle(index)
-  live is_solved = progress.best(puzzle) is not none
-  live is_at_par = progress.best(puzzle) == puzzle.par
+  live is_solved = progress.best(puzzle.street) is not none
+  live is_at_par = progress.best(puzzle.street) == puzzle.par
   live standing = if @is_at_par { ", solved at par" } else if @is_solved { ", solved" } else { "" }
 
   <a
