@@ -44,6 +44,19 @@ pub fn par_words(tab: BrowserTab) -> Text {
 
 pub fn card(tab: BrowserTab) -> Text { tab.texts(css(".victory [role=status]")).join("") }
 
+// Each street in the list of those won, as in "Er__-W_b_ Best 1 with a star".
+pub fn streets_won(tab: BrowserTab) -> List<Text> {
+  var listed = List<Text>()
+  for index, best in tab.texts(css(".streets-won a")) {
+    link = ".streets-won li:nth-child({index + 1}) a"
+    address = tab.attribute(css(link), "href") else panic("it leads nowhere")
+    star = if tab.count(css("{link} .best svg")) > 0 { " with a star" } else { "" }
+    listed.push("{address.replace("?street=", "")} {best}{star}")
+  }
+
+  listed
+}
+
 pub fn ask_for_hint(tab: BrowserTab) -> Text {
   tab.click("Hint")
   expect becomes_true(30s, () => not tab.is_visible("Looking for a way…"))

@@ -1,5 +1,7 @@
 import test_tabs { css, wait }
-import ./helpers { ask_for_hint, card, is_working_out_par, open_page, par_words, play, score }
+import ./helpers {
+  ask_for_hint, card, is_working_out_par, open_page, par_words, play, score, streets_won,
+}
 
 with test_tabs
 
@@ -44,7 +46,7 @@ test "a street without a par says why" {
   )
 
   tab = open_page("/?street={code}")
-  expect par_words(tab) == words and score(tab) == ["Moves 0"]
+  expect par_words(tab) == words and score(tab) == ["Moves 0"] and streets_won(tab).is_empty()
 }
 
 test "leaving a street ends its search, and coming back begins it again" {

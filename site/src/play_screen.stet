@@ -12,6 +12,7 @@ import ./playing
 import ./progress
 import ./puzzle_list { PuzzleList }
 import ./rules/street { Lane }
+import ./streets_won { StreetsWon }
 import ./swatch { Recipes }
 import ./touch
 import ./victory { Victory }
@@ -53,6 +54,7 @@ pub view PlayScreen() {
       <Recipes/>
       <Ledger street={playing.game.street}/>
       <PuzzleList/>
+      <StreetsWon/>
     </aside>
   </main>
 }

@@ -1,6 +1,6 @@
 import random
 import test_tabs { BrowserTab, css, role, wait }
-import ./helpers { card, open_page, par_words, play, score, street_in_play, verdicts }
+import ./helpers { card, open_page, par_words, play, score, street_in_play, streets_won, verdicts }
 import ./rules/model
 
 with test_tabs
@@ -128,7 +128,7 @@ test "a win earns nothing while any of Watch's moves count, even across a reload
   _ = par_words(tab)
   expect card(tab) == "All yellow in 2 moves That's the fewest possible."
   expect score(tab) == ["Moves 2", "Par 2", "Best 2"]
-  expect tab.is_visible("Puzzle 2: Mind the Gap, solved at par")
+  expect tab.is_visible("Puzzle 2: Mind the Gap, solved at par") and streets_won(tab).is_empty()
 }
 
 test "a game that an earlier page kept goes on, and counts if Watch can't have played in it" {

@@ -29,6 +29,8 @@ pub fn lane(lane: Lane) -> Text {
   "Walks {way(lane.heading)}: {spots}"
 }
 
+pub fn street(shown: Street) -> Text { shown.lanes.map(it => lane(it)).join(". ") }
+
 // What the play screen's ledger says of a color, without any search.
 pub fn standing(street: Street, color: Color) -> Text {
   claim (result == "Impossible") == remainders.rule_out(street, color)

@@ -134,7 +134,7 @@ view SetAside() {
       for index, street in reverse drafting.set_aside key index {
         <button
           aria-label="Bring back street {index + 1}"
-          aria-description={street.lanes.map(lane => wording.lane(lane)).join(". ")}
+          aria-description={wording.street(street)}
           on.click={drafting.switch_to(street)}
         >
           <Thumbnail street={street}/>

@@ -9,6 +9,12 @@ fn puzzle(name: Str, par: Int, code: Str, note: Str) -> Puzzle {
   Puzzle { name, par, street: notation.parse(code) else panic("{name} isn't a street"), note }
 }
 
+pub fn has(street: Street) -> Bool {
+  claim result == any it in all { it.street == street }
+
+  all.any(it => it.street == street)
+}
+
 pub const all: List<Puzzle> = [
   puzzle(
     "First Drops",

@@ -3,13 +3,22 @@ import json { Json }
 import ./color { Color }
 import ./game { Game }
 import ./notation
+import ./par { Par }
+import ./puzzles
 import ./route { solves }
 import ./street { Street }
 
 // The key is a street's code, so a result stays with its street however that's opened, and if the
 // puzzles are rearranged.
-pub type Records { fewest_moves: Map<Text, Int> = Map() }
+pub type Records {
+  // These are in the order of their latest wins.
+  fewest_moves: Map<Text, Int> = Map(),
+  // The pars of the streets that have a best, so that their stars need no search.
+  pars: Map<Text, Int> = Map(),
+}
 pub Records is Json
+
+pub data StreetWon { key code: Text, street: Street, best: Int, is_at_par: Bool }
 
 pub fn Records.new() -> Records { Records {} }
 
@@ -40,5 +49,49 @@ pub fn Records.record(edit self, game: Game) {
 
   if not game.is_won() or game.moves.is_empty() or game.watched > 0 { return }
   best = min(game.moves.size, @best(game.start) else game.moves.size)
-  @fewest_moves[notation.write(game.start)] = best
+  code = notation.write(game.start)
+  @fewest_moves.retain((other, _) => other != code)
+  @fewest_moves[code] = best
+}
+
+// Whether the street has a best, and this par would be news beside it.
+pub fn Records.lacks_par(self, street: Street, par: Par) -> Bool {
+  par.moves() is some(moves) and @best(street) is not none and @pars.get(notation.write(street)) != moves
+}
+
+pub fn Records.note_par(edit self, street: Street, par: Par) {
+  claim identical(@fewest_moves, old @fewest_moves)
+  claim not @lacks_par(street, par)
+
+  if @lacks_par(street, par) and par.moves() is some(moves) { @pars[notation.write(street)] = moves }
+}
+
+pub fn Records.forget(edit self, street: Street) {
+  claim @best(street) is none
+  claim every other: Text {
+    other == notation.write(street) or @fewest_moves.get(other) == (old @fewest_moves).get(other)
+  }
+
+  code = notation.write(street)
+  @fewest_moves.retain((other, _) => other != code)
+  _ = @pars.swap_remove(code)
+}
+
+// The streets that have a best, apart from the puzzles', with the latest win first.
+pub fn Records.streets_won(self) -> List<StreetWon> {
+  claim every won in result {
+    notation.parse(won.code) == won.street
+      and not puzzles.has(won.street)
+      and @fewest_moves.get(won.code) == won.best
+      and won.is_at_par == (@pars.get(won.code) == won.best)
+  }
+
+  var listed = List<StreetWon>()
+  for code, best in @fewest_moves {
+    street = notation.parse(code) else continue
+    if puzzles.has(street) { continue }
+    listed.push(StreetWon { code, street, best, is_at_par: @pars.get(code) == best })
+  }
+
+  listed.reversed()
 }
