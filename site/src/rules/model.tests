@@ -68,3 +68,16 @@ pub fn fewest_moves(moves_to: Map<Text, Int>, color: u8) -> Int? {
 pub fn par(moves_to: Map<Text, Int>) -> Int? {
   "ryb".bytes.filter_map(color => fewest_moves(moves_to, color)).min()
 }
+
+// Whether a street may be dealt at this par, leaving aside the puzzles and what has been won.
+pub fn is_fair_deal(code: Str, moves: Int) -> Bool {
+  lanes = code.split('-').list()
+  for index, lane in lanes {
+    if not "ryb".bytes.any(color => tally(lane, color) > 0) { return false }
+    if "ryb".bytes.any(color => wins(code, List.filled(moves, index), color)) { return false }
+  }
+
+  lanes.size >= 3
+    and "ryb".bytes.sum(color => tally(code, color)) >= 6
+    and par(arrangements(code, within: moves)) == moves
+}
