@@ -2,8 +2,8 @@
 import test_tabs { BoundingBox, BrowserTab, TestColor, becomes_true, css, open_blank_tab, wait }
 
 // A few frames a second are enough for a test, and far quicker to paint.
-pub fn open_page(address: Str) -> BrowserTab {
-  tab = open_blank_tab()
+pub fn open_page(address: Str, browser: Str = "tab") -> BrowserTab {
+  tab = open_blank_tab(browser: browser)
   tab.visit(address)
   tab.set_frame_rate(2)
   tab
@@ -40,6 +40,13 @@ pub fn is_working_out_par(tab: BrowserTab) -> Bool {
 pub fn par_words(tab: BrowserTab) -> Text {
   expect becomes_true(60s, () => not is_working_out_par(tab))
   tab.texts(css(".par")).join("")
+}
+
+// The par of the street that's being dealt, once that has opened.
+pub fn dealt_par(tab: BrowserTab) -> Int {
+  expect becomes_true(30s, () => not tab.has_text(css(".new-street"), "Dealing"))
+  expect tab.address() == "/?street={street_in_play(tab)}" and score(tab)[0] == "Moves 0"
+  score(tab).get(1)?.replace("Par ", "").to_int() else panic("no par shows")
 }
 
 pub fn card(tab: BrowserTab) -> Text { tab.texts(css(".victory [role=status]")).join("") }

@@ -6,6 +6,7 @@ import ./drafting
 import ./hints
 import ./lane_sign
 import ./ledger { Ledger }
+import ./new_street { NewStreet }
 import ./paint/scene { Scene }
 import ./pars
 import ./playing
@@ -53,6 +54,7 @@ pub view PlayScreen() {
       <Briefing/>
       <Recipes/>
       <Ledger street={playing.game.street}/>
+      <NewStreet/>
       <PuzzleList/>
       <StreetsWon/>
     </aside>

@@ -10,9 +10,10 @@ import ./rules/street { Street }
 
 live saved = storage.slot("records", Records())
 
-pub live streets_won = @saved.value.streets_won()
+pub live records = @saved.value
+pub live streets_won = @records.streets_won()
 
-pub fn best(street: Street) -> Int? { @saved.value.best(street) }
+pub fn best(street: Street) -> Int? { @records.best(street) }
 
 pub fn record(game: Game) { @saved.change(it => it.record(game)) }
 
@@ -23,7 +24,7 @@ task note_par {
   restart on playing.level, pars.finding, best(playing.level.street())
 
   (street, par) = (playing.level.street(), copy (pars.finding else return))
-  if @saved.value.lacks_par(street, par) { @saved.change(it => it.note_par(street, par)) }
+  if @records.lacks_par(street, par) { @saved.change(it => it.note_par(street, par)) }
 }
 
 pub fn first_unsolved() -> PuzzleIndex {
