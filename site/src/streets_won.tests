@@ -18,6 +18,7 @@ test "a street is listed once, with its best, and a star when that equals par" {
   tab = open_page("/")
   win(tab, code, long_way)
   expect card(tab) == "All yellow in 13 moves It can be done in 8."
+    and tab.is_visible("New Downpour")
   expect streets_won(tab) == ["{code} Best 13"]
 
   tab.click("Play again")

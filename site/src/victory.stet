@@ -1,13 +1,16 @@
 // The card that appears over the avenue when the street matches.
 import router
+import ./dealing
 import ./pars
 import ./playing
 import ./rules/color { Color }
+import ./rules/grade { Grade }
 import ./swatch { Swatch }
 import ./wording
 
 pub view Victory(color: Color) {
   live moves = playing.game.moves.size
+  live offered: Grade = if pars.moves is some(par) { grade.of_par(par) } else { :shower }
 
   // Until it has been seen, its buttons can't get the focus, and so take no key.
   var is_seen = false
@@ -29,7 +32,9 @@ pub view Victory(color: Color) {
           if @moves == par { "That's the fewest possible." } else { "It can be done in {par}." }
         </p>
       }
-      if playing.game.watched > 0 { <p>"This win doesn't count, since Watch made moves in it."</p> }
+      if playing.game.watched > 0 {
+        <p>"This win doesn't count, since Watch made moves in it."</p>
+      }
     </div>
     <div class="row">
       <button tabindex={@tab_index} on.click={playing.start_over()}>"Play again"</button>
@@ -41,6 +46,19 @@ pub view Victory(color: Color) {
           on.click={router.push(next.address())}
         >
           "Next puzzle"
+        </button>
+      } else {
+        <button
+          class="primary"
+          tabindex={@tab_index}
+          autofocus={@is_seen}
+          on.click={dealing.deal(@offered)}
+        >
+          if dealing.awaited is some(awaited) {
+            "Dealing a {awaited.title}…"
+          } else {
+            "New {@offered.title}"
+          }
         </button>
       }
     </div>

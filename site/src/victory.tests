@@ -1,5 +1,5 @@
 import test_tabs { css, wait }
-import ./helpers { heading, open_page }
+import ./helpers { dealt_par, heading, open_page, par_words, play }
 
 with test_tabs
 
@@ -36,4 +36,37 @@ test "however a game is won, no key reaches the card until it shows, and then th
     tab.press("enter")
     expect tab.count(css(".victory")) == 0
   }
+}
+
+test "the last puzzle's card offers a Downpour, which Enter deals only once the card has shown" {
+  set_time_limit(2m)
+  tab = open_page("/?puzzle=12")
+  play(tab, [5, 3, 3, 1, 2, 2, 3])
+  tab.press("enter")
+  wait(5s)
+  expect tab.address() == "/?puzzle=12" and tab.is_visible("All yellow in 7 moves")
+  expect tab.is_focused("New Downpour")
+  tab.press("enter")
+  expect tab.has_text(css(".victory"), "Dealing a Downpour…")
+  expect 7 <= dealt_par(tab) <= 9
+  tab.back()
+  expect heading(tab) == "Rush Hour"
+}
+
+test "a linked street's card offers its own grade, or a Shower while no par is known" {
+  set_time_limit(5m)
+  tab = open_page("/?street=Ey_y_b_y_-Wr___bbyr-Err__ry__")
+  play(tab, [3, 2, 2, 2, 1, 1, 3, 1, 1, 2, 2])
+  expect tab.texts(css(".victory button")) == ["Play again", "New Shower"]
+  _ = par_words(tab)
+  expect tab.texts(css(".victory button")) == ["Play again", "New Downpour"]
+
+  tab.visit("/?street=Err_-W_r_")
+  expect tab.is_visible("New Shower")
+
+  tab.visit("/?street=Er__-W_b_")
+  play(tab, [2])
+  wait(1.5s)
+  tab.click("New Drizzle")
+  expect 3 <= dealt_par(tab) <= 4
 }
