@@ -39,3 +39,11 @@ test "no move is made behind the help" {
   tab.press("escape")
   expect not tab.is_visible(role(:dialog)) and score(tab)[0] == "Moves 0"
 }
+
+test "the help explains deals, par and bests" {
+  tab = open_page("/")
+  tab.click("How to play")
+  for words in ["a Shower (5 or 6)", "250,000 arrangements", "if Watch made any", "Streets won"] {
+    expect tab.has_text(role(:dialog), words)
+  }
+}

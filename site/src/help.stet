@@ -33,6 +33,21 @@ pub view Help(on.close) {
         <p>
           "Equal remainders promise nothing, since the gaps may still get in the way. Then the page searches, and tells you if that leaves the question undecided."
         </p>
+        <h3>"New streets"</h3>
+        <p>
+          "Ask for a Drizzle (par 3 or 4), a Shower (5 or 6) or a Downpour (7 to 9), and the page deals one at random. It can always be won, and is never one that's listed as won. You can play on until it comes, and opening another street or the workshop calls it off."
+        </p>
+        <h3>"Par"</h3>
+        <p>
+          "For a link or a street of your own, the page works out par while you play. It tries every route, shortest first, up to 250,000 arrangements. Then it gives the par and its grade, or says why there's none, or that it's undecided. Any par under 5 is a Drizzle, and any over 6 a Downpour."
+        </p>
+        <h3>"Bests and stars"</h3>
+        <p>
+          "This browser keeps your shortest win on every street, with a star if it equals par. Hints cost nothing. A win earns nothing if Watch made any of its moves, or if the street matched from the start."
+        </p>
+        <p>
+          "Apart from the puzzles, they're listed under Streets won, latest win first. Press one to play it again. Removing one forgets its best."
+        </p>
       </div>
       <div>
         <h3>"Keys"</h3>
