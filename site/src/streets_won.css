@@ -32,9 +32,9 @@ a {
   display: flex;
   flex: 1;
   align-items: center;
-  gap: 6px;
+  gap: 4px;
   min-width: 0;
-  padding: 0 2px 0 6px;
+  padding: 0 6px;
   border: 1px solid transparent;
   border-radius: 10px;
   outline-offset: -2px;
