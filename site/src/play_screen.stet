@@ -103,7 +103,9 @@ view Toolbar() {
     <dl class="score">
       <div><dt>"Moves"</dt><dd>"{playing.game.moves.size}"</dd></div>
       if pars.moves is some(par) { <div><dt>"Par"</dt><dd>"{par}"</dd></div> }
-      if progress.best(playing.game.start) is some(best) { <div><dt>"Best"</dt><dd>"{best}"</dd></div> }
+      if progress.best(playing.game.start) is some(best) {
+        <div><dt>"Best"</dt><dd>"{best}"</dd></div>
+      }
     </dl>
     <div class="row">
       <button disabled={@is_at_start} on.click={playing.undo()}>

@@ -114,13 +114,18 @@ fn is_well_filled(street: Street) -> Bool {
 }
 
 fn is_won_by_one_lane(street: Street, moves: Size) -> Bool {
-  claim result == any lane in 0..street.lanes.size {
-    any color: Color { end_of(street, List.filled(moves, lane)).is_all(color) }
-  }
+  claim result == any lane in 0..street.lanes.size { is_won_by_repeating(street, lane, moves) }
 
   for lane in 0..street.lanes.size {
-    if follow(street, List.filled(moves, lane)).matching_color() is not none { return true }
+    if is_won_by_repeating(street, lane, moves) { return true }
   }
 
   false
+}
+
+fn is_won_by_repeating(street: Street, lane: Int, moves: Size) -> Bool {
+  require street.has_lane(lane)
+  claim result == any color: Color { end_of(street, List.filled(moves, lane)).is_all(color) }
+
+  follow(street, List.filled(moves, lane)).matching_color() is not none
 }

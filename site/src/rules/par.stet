@@ -68,6 +68,7 @@ pub fn by_route(street: Street, route: [Int]) -> Par {
   claim result.is_true_of(street) and result.moves() == route.size
 
   color = follow(street, route).matching_color() else panic("the route doesn't win")
+  proof remainders.a_route_keeps_the_ruling(street, route, color)
   :known(color, route)
 }
 
@@ -88,6 +89,10 @@ pub fn ParSearch.new(street: Street, limit: Int) -> ParSearch {
   stage: Stage = if street.matching_color() is not none {
     :finished(:matched)
   } else if Color.all.all(color => remainders.rule_out(street, color)) {
+    prove every color: Color { has_no_route(street, color) } by {
+      remainders.a_ruled_out_color_has_no_route(street, color)
+    }
+
     :finished(:ruled_out)
   } else {
     :surveying(Survey(street, :any_color))
@@ -122,6 +127,8 @@ pub fn ParSearch.work(edit self) -> Par? {
 }
 
 fn survey_on(edit survey: Survey, limit: Int) -> Par? {
+  proved require survey.goal is :any_color
+
   for _ in 0..survey_steps_at_once {
     match survey.step() {
       :found(route) => return by_route(survey.start, route)

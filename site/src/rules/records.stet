@@ -16,6 +16,7 @@ pub type Records {
   // The pars of the streets that have a best, so that their stars need no search.
   pars: Map<Text, Int> = Map(),
 }
+
 pub Records is Json
 
 pub data StreetWon { key code: Text, street: Street, best: Int, is_at_par: Bool }
@@ -33,6 +34,8 @@ pub fn Records.record(edit self, game: Game) {
   } else {
     identical(self, old self)
   }
+
+  claim if earns { @fewest_moves.keys().last() == notation.write(game.start) }
 
   // No best gets worse or goes, and a new one is the length of a route that wins without Watch.
   claim every code, before in old @fewest_moves {
@@ -56,14 +59,20 @@ pub fn Records.record(edit self, game: Game) {
 
 // Whether the street has a best, and this par would be news beside it.
 pub fn Records.lacks_par(self, street: Street, par: Par) -> Bool {
-  par.moves() is some(moves) and @best(street) is not none and @pars.get(notation.write(street)) != moves
+  par.moves() is some(moves)
+    and @best(street) is not none
+    and @pars.get(notation.write(street)) != moves
 }
 
 pub fn Records.note_par(edit self, street: Street, par: Par) {
   claim identical(@fewest_moves, old @fewest_moves)
-  claim not @lacks_par(street, par)
+  claim if @best(street) is not none and par.moves() is some(moves) {
+    @pars.get(notation.write(street)) == moves
+  }
 
-  if @lacks_par(street, par) and par.moves() is some(moves) { @pars[notation.write(street)] = moves }
+  if @lacks_par(street, par) and par.moves() is some(moves) {
+    @pars[notation.write(street)] = moves
+  }
 }
 
 pub fn Records.forget(edit self, street: Street) {
@@ -84,6 +93,12 @@ pub fn Records.streets_won(self) -> List<StreetWon> {
       and not puzzles.has(won.street)
       and @fewest_moves.get(won.code) == won.best
       and won.is_at_par == (@pars.get(won.code) == won.best)
+  }
+
+  claim every code, _ in @fewest_moves {
+    if notation.parse(code) is some(street) and not puzzles.has(street) {
+      any won in result { won.code == code }
+    }
   }
 
   var listed = List<StreetWon>()
