@@ -75,7 +75,9 @@ test "the game goes on during a deal, which another street or the workshop cance
 test "a second request replaces the first, and just one street opens" {
   set_time_limit(2m)
   tab = open_page("/?puzzle=3")
-  for grade in ["Downpour", "Drizzle"] { tab.click("Deal a {grade}") }
+  tab.click("Deal a {each("Downpour", "Drizzle")}")
+  wait(0.3s)
+  tab.click("Deal a Drizzle")
   expect tab.is_visible("Dealing a Drizzle…")
   expect 3 <= dealt_par(tab) <= 4
   address = tab.address()
