@@ -1,5 +1,5 @@
 import test_tabs { BrowserTab, css }
-import ./helpers { heading, open_page, painted, play, score }
+import ./helpers { heading, open_page, painted, par_words, play, score }
 
 with test_tabs
 
@@ -32,7 +32,8 @@ test "a street can be laid out, and then played" {
   // Playing it again starts afresh, and playing hasn't changed the draft.
   tab.click("Lay out a street")
   tab.click("Play this street")
-  expect tab.address() == "/?street=Er___-E___b" and score(tab) == ["Moves 0"]
+  _ = par_words(tab)
+  expect tab.address() == "/?street=Er___-E___b" and score(tab) == ["Moves 0", "Par 1", "Best 1"]
 }
 
 test "a spot is repainted by another color, and cleared by its own or by Gap" {
