@@ -43,6 +43,24 @@ pub fn Game.replayed(start: Street, moves: [Int], watched: Int) -> Game? {
   Game { ..game, watched }
 }
 
+// Where the game stood after its first so many moves.
+pub spec fn Game.street_after(self, done: Int) -> Street {
+  require 0 <= done <= @moves.size
+
+  end_of(@start, @moves[..done])
+}
+
+// Each street that the game has stood at, from its start to the one in play.
+pub fn Game.streets(self) -> List<Street> {
+  claim result.size == @moves.size + 1
+  claim every done in 0..result.size { result[done] == @street_after(done) }
+
+  var streets: List<Street> = [@start]
+  for done, lane in @moves { streets.push(streets[done].advanced(lane)) }
+
+  streets
+}
+
 pub fn Game.is_won(self) -> Bool {
   claim result == any color: Color { @street.is_all(color) }
 

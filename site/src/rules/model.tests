@@ -69,6 +69,13 @@ pub fn par(moves_to: Map<Text, Int>) -> Int? {
   "ryb".bytes.filter_map(color => fewest_moves(moves_to, color)).min()
 }
 
+// The fewest of a game's moves to take back so that it can be won. It's none if that never helps.
+pub fn fewest_undos(start: Str, moves: [Int]) -> Int? {
+  var codes: List<Text> = [start]
+  for done, lane in moves { codes.push(plain_move(codes[done], lane)) }
+  codes.reversed().find_where(code => par(arrangements(code)) is not none)
+}
+
 // Whether a street may be dealt at this par, leaving aside the puzzles and what has been won.
 pub fn is_fair_deal(code: Str, moves: Int) -> Bool {
   lanes = code.split('-').list()

@@ -1,0 +1,116 @@
+// What Hint tells the player of a game: the way on from where it stands, or else the way back.
+import ./advice { Advice }
+import ./color { Color }
+import ./game { Game }
+import ./hint_book { HintBook }
+import ./remainders
+import ./route { end_of, has_no_route, solves }
+import ./street { Street }
+
+// Unless `is_dead_end`, the search gave up on the street in play, which may still have a route.
+pub type Guidance =
+  | follow(color: Color, route: List<Int>, is_shortest: Bool)
+  | all_impossible
+  | undo(moves: Int, is_dead_end: Bool)
+  | unwinnable
+  // No route was found from any of the game's streets, but the search gave up on its start.
+  | undecided(is_dead_end: Bool)
+  // There's nothing to tell until this street has been searched.
+  | looking(street: Street, is_earlier: Bool)
+
+pub spec fn is_lost(street: Street) -> Bool {
+  every color: Color { has_no_route(street, color) }
+}
+
+// Everything that a hint tells the player.
+pub spec fn Guidance.is_true_of(self, game: Game) -> Bool {
+  (self is :looking(_, _)
+      or (self is :all_impossible)
+        == (every color: Color { remainders.rule_out(game.street, color) }))
+    and match self {
+      :follow(color, route, is_shortest) =>
+        Advice.follow(color, route, is_shortest).is_true_of(game.street)
+      :all_impossible => is_lost(game.street)
+      :undo(moves, is_dead_end) => 1 <= moves <= game.moves.size
+        and not is_lost(game.street_after(game.moves.size - moves))
+        and (not is_dead_end or is_lost(game.street))
+      :unwinnable => is_lost(game.street) and is_lost(game.start)
+      :undecided(is_dead_end) => not is_dead_end or is_lost(game.street)
+      :looking(_, _) => true
+    }
+}
+
+// Whether there's no route from a street, or its search has given up without one.
+spec fn offers_no_route(book: HintBook, street: Street) -> Bool {
+  is_lost(street) or book.get(street) is some(:undecided)
+}
+
+pub fn guide(book: HintBook, game: Game) -> Guidance {
+  spec played = game.moves.size
+
+  // Nobody is told to give up a game that can be won, or sent back to one that can't.
+  claim result.is_true_of(game)
+
+  // A route from the street in play is given as it is.
+  claim if book.get(game.street) is some(:follow(color, route, is_shortest)) {
+    result == :follow(color, route, is_shortest)
+  } else {
+    result is not :follow(_, _, _)
+  }
+
+  // So many presses of Undo lead to a hint with a route, and no fewer do.
+  claim if result is :undo(moves, _) {
+    book.get(game.street_after(played - moves)) is some(:follow(_, _, _))
+      and (every done in played - moves + 1..=played {
+        offers_no_route(book, game.street_after(done))
+      })
+  }
+
+  claim if result is :undecided(_) {
+    book.get(game.start) is some(:undecided)
+      and (every done in 0..=played { offers_no_route(book, game.street_after(done)) })
+  }
+
+  claim if result is :undo(_, false) | :undecided(false) {
+    book.get(game.street) is some(:undecided)
+  }
+
+  // Only the game's own streets are searched, and none twice, so the looking comes to an end.
+  claim if result is :looking(street, _) {
+    book.get(street) is none and (any done in 0..=played { street == game.street_after(done) })
+  }
+
+  match book.get(game.street) {
+    some(:follow(color, route, is_shortest)) => return :follow(color, route, is_shortest)
+    some(:all_impossible) => return :all_impossible
+    else => {}
+  }
+
+  streets = game.streets()
+  known = streets.map(it => book.get(it))
+
+  // All that follows a dead end is one too, and needs no search.
+  first_dead = known.find_where(it => it is some(:ran_out)) else known.size
+  is_dead_end = first_dead < known.size
+  for done in reverse 0..first_dead {
+    moves = game.moves.size - done
+    if known[done] is some(:follow(_, _, _)) { return :undo(moves, is_dead_end) }
+    if known[done] is none {
+      next = if done + 1 == first_dead { leap_back(known, done) } else { done }
+      return :looking(streets[next], moves > 0)
+    }
+  }
+
+  if first_dead == 0 { :unwinnable } else { :undecided(is_dead_end) }
+}
+
+// Which street to search, when all after `last` are dead ends. The leaps double, and then halve
+// what's left, so a long dead end takes few searches, and a short one takes none far behind it.
+fn leap_back(known: [Advice?], last: Int) -> Int {
+  require 0 <= last < known.size, known[last] is none
+  claim 0 <= result <= last and known[result] is none
+
+  first = (known[..last].find_last_where(it => it is not none) else -1) + 1
+  dead_ends = known.size - 1 - last
+  last - min(max(0, dead_ends - 1), (last - first) / 2)
+}
