@@ -1,6 +1,8 @@
 // Hints for the game that's being played.
+import ./address
 import ./playing
 import ./rules/color { Color }
+import ./rules/guidance { guide }
 import ./rules/hint_book { HintBook }
 import ./rules/inquiry { Finding }
 import ./rules/par { Par }
@@ -11,18 +13,29 @@ import ./searching
 var asked_about: Street? = none
 var known = HintBook()
 
-pub live is_asked = @asked_about == playing.game.street
+live is_asked = @asked_about == playing.game.street
 
-// It's none until the search is over.
-pub live hint = if @is_asked { @known.get(playing.game.street) } else { none }
+pub live hint = if @is_asked { guide(@known, playing.game) } else { none }
 
-pub live is_looking = @is_asked and @hint is none
+live to_search = if @hint is some(:looking(street, _)) { street } else { none }
+
+pub live is_looking = @to_search is not none
+
+// Whether no route was found from the street in play, so that the hint is about the earlier ones.
+pub live looks_back = @hint is some(:undo(_, _) | :unwinnable | :undecided(_) | :looking(_, true))
+
+pub live advises_undo = @hint is some(:undo(_, _))
 
 pub live hinted_lane = if @hint is some(:follow(_, route, _)) { route.first() } else { none }
 
 pub fn ask() {
   playing.stop_watching()
   if not playing.game.is_won() { @asked_about = playing.game.street }
+}
+
+// The way back depends on the moves, so it goes even if the umbrellas stand as they did.
+pub fn forget_way_back() {
+  if @looks_back or @is_looking { @asked_about = none }
 }
 
 // A search from partway along a route may not find the rest, so hints keep the workshop's routes.
@@ -38,12 +51,18 @@ pub fn learn_par(street: Street, par: Par) {
   @known.learn_par(street, par)
 }
 
-task answer {
-  restart on @asked_about, playing.game.street
+task forget_question {
+  restart on @is_asked
 
   if not @is_asked { @asked_about = none }
-  street = copy (@asked_about else return)
-  if @known.get(street) is not none { return }
+}
+
+task answer {
+  // Looking back can take many searches, which would slow the workshop's own.
+  run while not (@looks_back and address.is_in_workshop)
+  restart on @to_search
+
+  street = copy (@to_search else return)
   found = await searching.find_advice(street)
   @known.remember(street, found)
 }

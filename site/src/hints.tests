@@ -67,8 +67,7 @@ test "a hint says impossible only when the remainders do" {
   tab = open_page("/?street=Err_-E__b")
   expect ask_for_hint(tab) == "The remainders prove that every color is impossible here."
   tab.visit("/?street=Er__-E___-E_y_")
-  expect ask_for_hint(tab)
-    == "The search tried every arrangement that follows from here, and found no route."
+  expect ask_for_hint(tab) == "Dead end. This street can't be won, even from its start."
 }
 
 test "a hint owns up when the search is undecided" {

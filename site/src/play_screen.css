@@ -21,9 +21,17 @@
   --sign-text: #12272b;
 }
 
-.lane.hinted {
+.lane.hinted,
+.toolbar .hinted {
   --sign-color: #ffd98a;
   --sign-text: #12272b;
+}
+
+/* It stays lit under the pointer, which rests there from one Undo to the next. */
+.toolbar button.hinted,
+.toolbar button.hinted:enabled:hover {
+  background: var(--sign-color);
+  color: var(--sign-text);
 }
 
 .hint-place {

@@ -86,10 +86,8 @@ view LaneButton(index: Int, lane: Lane, edit aimed_lane: Int?) {
 
 view Hint() {
   <div class="hint-place" role="status">
-    if hints.is_asked {
-      <p class="hint">
-        if hints.hint is some(advice) { {wording.hint(advice)} } else { "Looking for a way…" }
-      </p>
+    if hints.hint is some(advice) {
+      <p class="hint">{wording.hint(advice)}</p>
     } else if playing.is_watching {
       <p class="hint">"Playing the route. Press a lane to take over."</p>
     }
@@ -108,7 +106,7 @@ view Toolbar() {
       }
     </dl>
     <div class="row">
-      <button disabled={@is_at_start} on.click={playing.undo()}>
+      <button disabled={@is_at_start} class.hinted={hints.advises_undo} on.click={playing.undo()}>
         <Icon name={icons.undo_2}/>"Undo"
       </button>
       <button disabled={@is_at_start} on.click={playing.start_over()}>

@@ -2,6 +2,7 @@
 import router
 import ./address
 import ./chimes
+import ./hints
 import ./kept_game
 import ./paint/scene { Stride }
 import ./progress
@@ -101,6 +102,7 @@ pub fn advance(lane: Int) {
 fn make_move(lane: Int, is_watched: Bool = false) {
   before = copy @game.street
   if not @game.advance(lane, is_watched: is_watched) { return }
+  hints.forget_way_back()
   chimes.play_move(before.pairs(lane))
   @stride = Stride { before, lane, started: Clock.monotonic() }
 
@@ -111,7 +113,9 @@ fn make_move(lane: Int, is_watched: Bool = false) {
 
 pub fn undo() {
   play_out.stop()
+  keeps_hint = hints.looks_back
   lane = @game.undo() else return
+  if keeps_hint { hints.ask() }
   @stride = Stride { before: @game.street, lane, started: Clock.monotonic(), is_undo: true }
 }
 
@@ -119,4 +123,5 @@ pub fn start_over() {
   play_out.stop()
   @game = Game(@level.street())
   @stride = none
+  hints.forget_way_back()
 }

@@ -56,7 +56,7 @@ test "the ledger, the hints and the workshop all agree with the model" {
       expect ask_for_hint(tab) == "The remainders prove that every color is impossible here."
       kinds.add("ruled out")
     } else {
-      expect ask_for_hint(tab).ends_with("and found no route.")
+      expect ask_for_hint(tab) == "Dead end. This street can't be won, even from its start."
       kinds.add("run out")
     }
 

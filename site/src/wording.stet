@@ -1,7 +1,8 @@
 // The sentences in which the page describes a street.
-import ./rules/advice { Advice }
 import ./rules/color { Color }
+import ./rules/game { Game }
 import ./rules/grade
+import ./rules/guidance { Guidance }
 import ./rules/inquiry { Finding }
 import ./rules/par { Par }
 import ./rules/remainders { remainder }
@@ -46,21 +47,24 @@ pub fn standing(street: Street, color: Color) -> Text {
   if street.is_all(color) { "Matched" } else { "Not ruled out" }
 }
 
-pub fn hint(advice: Advice) -> Text {
+pub fn hint(advice: Guidance) -> Text {
   claim says_impossible(result) == (advice is :all_impossible)
-  claim result.starts_with("Undecided") == (advice is :undecided)
+  claim result.starts_with("Undecided") == (advice is :undecided(false) | :undo(_, false))
   claim result.contains("The shortest route is undecided")
     == (advice is :follow(_, route, false) and not route.is_empty())
-  claim result.contains("tried every arrangement") == (advice is :ran_out)
+  claim result.starts_with("Dead end.") == (advice is :undo(_, true) | :unwinnable | :undecided(true))
+  claim result.contains("can't be won") == (advice is :unwinnable)
+  claim if advice is :undecided(true) { result.contains("undecided") }
+  claim if advice is :undo(count, _) { result.ends_with(" Undo {moves(count)}.") }
   claim if advice is :follow(color, route, _) and route.first() is some(lane) {
     result.starts_with("Advance lane " + signed_decimal(lane + 1) + ".")
       and result.ends_with(" all {color.name} in {moves(route.size)}.")
   }
 
   // Nobody is sent the long way round without being told that there may be a shorter one.
-  claim every street: Street {
-    if advice.is_true_of(street) and advice is :follow(_, route, _) {
-      has_no_win_under(street, route.size) or result.contains("The shortest route is undecided")
+  claim every game: Game {
+    if advice.is_true_of(game) and advice is :follow(_, route, _) {
+      has_no_win_under(game.street, route.size) or result.contains("The shortest route is undecided")
     }
   }
 
@@ -74,8 +78,12 @@ pub fn hint(advice: Advice) -> Text {
       }
     }
     :all_impossible => "The remainders prove that every color is impossible here."
-    :ran_out => "The search tried every arrangement that follows from here, and found no route."
-    :undecided => "Undecided. The search gave up before it found a route, but there may be one."
+    :undo(count, true) => "Dead end. Undo {moves(count)}."
+    :undo(count, false) => "Undecided. The search gave up here, but there's a route further back. Undo {moves(count)}."
+    :unwinnable => "Dead end. This street can't be won, even from its start."
+    :undecided(true) => "Dead end. It's undecided whether an earlier position can be won."
+    :undecided(false) => "Undecided. The search gave up before it found a route, but there may be one."
+    :looking(_, _) => "Looking for a way…"
   }
 }
 

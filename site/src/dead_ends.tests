@@ -1,0 +1,108 @@
+// What Hint shows when it finds no route from where the game stands.
+import test_tabs { BrowserTab, becomes_true, css, wait }
+import ./helpers { ask_for_hint, card, open_page, par_words, play, score, streets_won }
+
+with test_tabs
+
+const unwinnable = "Dead end. This street can't be won, even from its start."
+
+fn hint(tab: BrowserTab) -> Text { tab.texts(css(".hint")).join("") }
+
+// The lanes and buttons that are lit. A lane is given by its number.
+fn lit(tab: BrowserTab) -> List<Text> { tab.texts(css(".hinted")) }
+
+fn shows_no_hint(tab: BrowserTab) -> Bool { hint(tab) == "" and lit(tab).is_empty() }
+
+test "a dead end lights Undo, which leads to the ordinary hint" {
+  tab = open_page("/?puzzle=2")
+  play(tab, [1])
+  expect ask_for_hint(tab) == "Dead end. Undo 1 move."
+  expect lit(tab) == ["Undo"] and score(tab)[0] == "Moves 1"
+  tab.click("Undo")
+  expect hint(tab) == "Advance lane 2. That leads to all yellow in 2 moves." and lit(tab) == ["2"]
+}
+
+test "each Undo counts the figure down, and one too many puts the ordinary hint away" {
+  tab = open_page("/?puzzle=2")
+  play(tab, [2, 2, 1, 2])
+  tab.press("h")
+  expect becomes_true(3s, () => hint(tab) == "Dead end. Undo 3 moves.")
+  for left in ["2 moves", "1 move"] {
+    tab.press("z")
+    expect hint(tab) == "Dead end. Undo {left}." and lit(tab) == ["Undo"]
+  }
+
+  tab.press("z")
+  expect score(tab)[0] == "Moves 1"
+  expect hint(tab) == "Advance lane 1. That leads to all yellow in 1 move."
+  tab.press("z")
+  expect shows_no_hint(tab)
+}
+
+test "a move, a reload and Restart put the advice away" {
+  tab = open_page("/?puzzle=2")
+  play(tab, [1])
+  _ = ask_for_hint(tab)
+  play(tab, [2])
+  expect shows_no_hint(tab)
+  expect ask_for_hint(tab) == "Dead end. Undo 2 moves."
+  tab.reload()
+  expect score(tab)[0] == "Moves 2" and shows_no_hint(tab)
+  expect ask_for_hint(tab) == "Dead end. Undo 2 moves."
+  tab.click("Restart")
+  expect shows_no_hint(tab)
+}
+
+test "the advice goes even if the umbrellas stand as they did, and Undo doesn't bring it back" {
+  // The middle lane is empty, so advancing it changes nothing.
+  tab = open_page("/?street=Er__-E___-E_y_")
+  play(tab, [2])
+  expect ask_for_hint(tab) == unwinnable
+  tab.click(each("Advance lane 2", "Restart", "Puzzle 2: Mind the Gap"))
+  expect shows_no_hint(tab)
+  tab.press("z")
+  expect shows_no_hint(tab)
+}
+
+test "a win by the way out earns its best and star" {
+  tab = open_page("/?street=Ebb__-W__y_-E___r")
+  expect par_words(tab).ends_with("a par of 3 moves.")
+  play(tab, [3, 3, 1, 3])
+  expect ask_for_hint(tab) == "Dead end. Undo 2 moves."
+  for _ in 0..2 { tab.click("Undo") }
+  expect hint(tab) == "Advance lane 3. That leads to all blue in 1 move."
+  play(tab, [3])
+  expect card(tab).starts_with("All blue in 3 moves")
+  expect streets_won(tab) == ["Ebb__-W__y_-E___r Best 3 with a star"]
+}
+
+test "a street that can't be won says so wherever the game stands, and lights nothing" {
+  tab = open_page("/?street=E_yrr-E__r_")
+  expect ask_for_hint(tab) == unwinnable and lit(tab).is_empty()
+  play(tab, [1, 2])
+  expect ask_for_hint(tab) == unwinnable and lit(tab).is_empty()
+  tab.click("Undo")
+  expect hint(tab) == unwinnable
+}
+
+test "the way out of sixty moves comes within three seconds" {
+  set_time_limit(2m)
+  tab = open_page("/?puzzle=2")
+  play(tab, List.filled(60, 1))
+  tab.click("Hint")
+  expect becomes_true(3s, () => hint(tab) == "Dead end. Undo 60 moves.")
+}
+
+test "a hint with a route, or with every color ruled out, doesn't look back" {
+  tab = open_page("/?puzzle=3")
+  play(tab, [1])
+  expect ask_for_hint(tab) == "Advance lane 1. That leads to all red in 4 moves."
+  expect lit(tab) == ["1"]
+
+  tab.visit("/?street=Erry-W___")
+  play(tab, [1])
+  expect ask_for_hint(tab) == "The remainders prove that every color is impossible here."
+  expect lit(tab).is_empty()
+  tab.click("Undo")
+  expect shows_no_hint(tab)
+}
