@@ -106,3 +106,13 @@ test "a hint with a route, or with every color ruled out, doesn't look back" {
   tab.click("Undo")
   expect shows_no_hint(tab)
 }
+
+test "a street isn't called unwinnable until some search has tried every arrangement" {
+  set_time_limit(5m)
+  tab = open_page("/?street=W_r_yb__r-Wyb_bbyyb")
+  play(tab, [1])
+  expect ask_for_hint(tab)
+    == "Undecided. The search gave up before it found a route, but there may be one."
+  expect lit(tab).is_empty()
+  expect par_words(tab).ends_with("(62,147 in all).") and hint(tab) == unwinnable
+}

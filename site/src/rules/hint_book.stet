@@ -81,16 +81,19 @@ pub fn HintBook.learn(edit self, start: Street, color: Color, finding: Finding) 
   if finding.route() is some(route) { @remember_route(start, color, route, false) }
 }
 
-// Takes the route behind a par, which needs no search of its own to be called the shortest.
+// Takes the route behind a par, which needs no search of its own to be called the shortest. Or
+// takes the news that there's no route, which a hint's smaller search might leave undecided.
 pub fn HintBook.learn_par(edit self, start: Street, par: Par) {
   proved require par.is_true_of(start)
   claim if par.moves() is some(moves) {
     @get(start) is some(:follow(_, route, true)) and route.size == moves
   }
 
+  claim if par is :ran_out(_) { @get(start) is some(:ran_out) }
   claim keeps_promises(old @hints, @hints)
 
   if par is :known(color, route) { @remember_route(start, color, route, true) }
+  if par is :ran_out(_) { @hints[start] = :ran_out }
 }
 
 // A route is replaced only by a shorter one or the shortest, so that no earlier promise is broken.
