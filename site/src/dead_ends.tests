@@ -1,6 +1,10 @@
 // What Hint shows when it finds no route from where the game stands.
+import random
 import test_tabs { BrowserTab, becomes_true, css, wait }
-import ./helpers { ask_for_hint, card, open_page, par_words, play, score, streets_won }
+import ./helpers {
+  ask_for_hint, card, open_page, par_words, play, score, street_in_play, streets_won,
+}
+import ./rules/model
 
 with test_tabs
 
@@ -115,4 +119,77 @@ test "a street isn't called unwinnable until some search has tried every arrange
     == "Undecided. The search gave up before it found a route, but there may be one."
   expect lit(tab).is_empty()
   expect par_words(tab).ends_with("(62,147 in all).") and hint(tab) == unwinnable
+}
+
+// Its par is 2, but after lane 2 the search gives up.
+const foggy = "/?street=W_byy_-Ey___b-W_byy_"
+const gave_up = "Undecided. The search gave up here, but there's a route further back."
+
+test "where the search gave up, the way back is given without calling it a dead end" {
+  set_time_limit(2m)
+  tab = open_page(foggy)
+  play(tab, [2])
+  expect ask_for_hint(tab) == "{gave_up} Undo 1 move." and lit(tab) == ["Undo"]
+  tab.click("Undo")
+  expect hint(tab).ends_with("That leads to all yellow in 2 moves.")
+}
+
+test "the look back goes on after an Undo, and waits while the workshop is open" {
+  set_time_limit(5m)
+  tab = open_page(foggy)
+  play(tab, [2, 1, 3, 1, 3])
+  tab.click("Hint")
+
+  // On the test's clock, that's time for the first of the five searches, but not for all.
+  wait(250ms)
+  tab.press("z")
+  expect hint(tab) == "Looking for a way…" and lit(tab).is_empty() and score(tab)[0] == "Moves 4"
+  tab.click("Lay out a street")
+  wait(5s)
+  tab.click("Play")
+  expect hint(tab) == "Looking for a way…"
+  expect becomes_true(30s, () => hint(tab) == "{gave_up} Undo 4 moves.")
+}
+
+// The game and the bests, as they show and as they're stored.
+fn state_of(tab: BrowserTab) -> (Text, List<Text>, Text?, Text?) {
+  (street_in_play(tab), score(tab), tab.stored(:session, "game"), tab.stored(:local, "records"))
+}
+
+test "after any moves, asking changes nothing, and taking the advice wins" {
+  set_time_limit(5m)
+  code = each("Eyyr_-E__b_", "Ebb__-W__y_-E___r", "Wbb_r-Wybbb")
+  tab = open_page("/?street={code}")
+  var dice = random.new(7), dead_ends = 0
+  for _ in 0..5 {
+    tab.press("r")
+    var moves = List<Int>()
+    for _ in 0..1 + dice.below(7) {
+      lane = dice.below(tab.count(css("button.lane")))
+      if "ryb".bytes.any(color => model.wins(code, moves + [lane], color)) { continue }
+      moves.push(lane)
+      tab.press("{lane + 1}")
+    }
+
+    before = state_of(tab)
+    _ = ask_for_hint(tab)
+    expect state_of(tab) == before
+
+    undos = model.fewest_undos(code, moves) else panic("{code} can't be won")
+    dead_ends += Int(undos > 0)
+    for left in reverse 1..=undos {
+      expect hint(tab) == "Dead end. Undo {left.with_noun("move")}." and lit(tab) == ["Undo"]
+      tab.press("z")
+    }
+
+    loop {
+      tab.press(lit(tab)[0])
+      if tab.is_disabled("Hint") { break }
+      _ = ask_for_hint(tab)
+    }
+
+    expect card(tab).starts_with("All ") and state_of(tab).3 is not none
+  }
+
+  expect dead_ends > 0
 }
