@@ -47,3 +47,9 @@ test "the help explains deals, par and bests" {
     expect tab.has_text(role(:dialog), words)
   }
 }
+
+test "the help explains dead ends" {
+  tab = open_page("/")
+  tab.click("How to play")
+  expect tab.has_text(role(:dialog), "In a dead end it lights Undo")
+}

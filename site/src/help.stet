@@ -33,6 +33,10 @@ pub view Help(on.close) {
         <p>
           "Equal remainders promise nothing, since the gaps may still get in the way. Then the page searches, and tells you if that leaves the question undecided."
         </p>
+        <h3>"Hints and dead ends"</h3>
+        <p>
+          "Hint lights the lane to advance. In a dead end it lights Undo instead, and counts down the fewest moves to take back before it has a route again. It also tells you if the street can't be won even from its start, or if its search leaves that undecided."
+        </p>
         <h3>"New streets"</h3>
         <p>
           "Ask for a Drizzle (par 3 or 4), a Shower (5 or 6) or a Downpour (7 to 9), and the page deals one at random. It can always be won, and is never one that's listed as won. You can play on until it comes, and opening another street or the workshop calls it off."
