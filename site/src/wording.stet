@@ -52,7 +52,8 @@ pub fn hint(advice: Guidance) -> Text {
   claim result.starts_with("Undecided") == (advice is :undecided(false) | :undo(_, false))
   claim result.contains("The shortest route is undecided")
     == (advice is :follow(_, route, false) and not route.is_empty())
-  claim result.starts_with("Dead end.") == (advice is :undo(_, true) | :unwinnable | :undecided(true))
+  claim result.starts_with("Dead end.")
+    == (advice is :undo(_, true) | :unwinnable | :undecided(true))
   claim result.contains("can't be won") == (advice is :unwinnable)
   claim if advice is :undecided(true) { result.contains("undecided") }
   claim if advice is :undo(count, _) { result.ends_with(" Undo {moves(count)}.") }
@@ -64,7 +65,8 @@ pub fn hint(advice: Guidance) -> Text {
   // Nobody is sent the long way round without being told that there may be a shorter one.
   claim every game: Game {
     if advice.is_true_of(game) and advice is :follow(_, route, _) {
-      has_no_win_under(game.street, route.size) or result.contains("The shortest route is undecided")
+      has_no_win_under(game.street, route.size)
+        or result.contains("The shortest route is undecided")
     }
   }
 
@@ -79,10 +81,12 @@ pub fn hint(advice: Guidance) -> Text {
     }
     :all_impossible => "The remainders prove that every color is impossible here."
     :undo(count, true) => "Dead end. Undo {moves(count)}."
-    :undo(count, false) => "Undecided. The search gave up here, but there's a route further back. Undo {moves(count)}."
+    :undo(count, false) =>
+      "Undecided. The search gave up here, but there's a route further back. Undo {moves(count)}."
     :unwinnable => "Dead end. This street can't be won, even from its start."
     :undecided(true) => "Dead end. It's undecided whether an earlier position can be won."
-    :undecided(false) => "Undecided. The search gave up before it found a route, but there may be one."
+    :undecided(false) =>
+      "Undecided. The search gave up before it found a route, but there may be one."
     :looking(_, _) => "Looking for a way…"
   }
 }

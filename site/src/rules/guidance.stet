@@ -4,7 +4,7 @@ import ./color { Color }
 import ./game { Game }
 import ./hint_book { HintBook }
 import ./remainders
-import ./route { end_of, has_no_route, solves }
+import ./route { AnyRoute, end_of, has_no_route, solves }
 import ./street { Street }
 
 // Unless `is_dead_end`, the search gave up on the street in play, which may still have a route.
@@ -88,10 +88,24 @@ pub fn guide(book: HintBook, game: Game) -> Guidance {
 
   streets = game.streets()
   known = streets.map(it => book.get(it))
+  prove streets[0] == game.start and streets[played] == game.street
 
   // All that follows a dead end is one too, and needs no search.
   first_dead = known.find_where(it => it is some(:ran_out)) else known.size
   is_dead_end = first_dead < known.size
+  prove every done in first_dead..=played { is_lost(game.street_after(done)) } by {
+    a_dead_end_lasts(game, first_dead, done)
+  }
+
+  if is_dead_end {
+    prove every color: Color {
+      remainders.rule_out(game.street, color) == remainders.rule_out(streets[first_dead], color)
+    } by {
+      remainders.a_route_keeps_the_ruling(game.start, game.moves, color)
+      remainders.a_route_keeps_the_ruling(game.start, game.moves[..first_dead], color)
+    }
+  }
+
   for done in reverse 0..first_dead {
     moves = game.moves.size - done
     if known[done] is some(:follow(_, _, _)) { return :undo(moves, is_dead_end) }
@@ -113,4 +127,49 @@ fn leap_back(known: [Advice?], last: Int) -> Int {
   first = (known[..last].find_last_where(it => it is not none) else -1) + 1
   dead_ends = known.size - 1 - last
   last - min(max(0, dead_ends - 1), (last - first) / 2)
+}
+
+// Undoing as advised leads to a hint whose route wins, with no more searching.
+pub proof fn the_way_back_leads_to_a_win(book: HintBook, game: Game, undone: Game) {
+  claim if guide(book, game) returns advised {
+    if guide(book, undone) returns next {
+      if advised is :undo(moves, _)
+          and undone.start == game.start
+          and undone.moves == game.moves[..game.moves.size - moves] {
+        next is :follow(color, route, _) and solves(undone.street, route, color)
+      }
+    }
+  }
+}
+
+proof fn a_dead_end_lasts(game: Game, dead: Int, done: Int) {
+  require 0 <= dead <= done <= game.moves.size, is_lost(game.street_after(dead))
+  claim is_lost(game.street_after(done))
+
+  (before, after) = (game.moves[..dead], game.moves[dead..done])
+  prove before + after == game.moves[..done]
+  routes_join(game.start, before, after)
+  no_route_leaves_a_dead_end(game.street_after(dead), after)
+}
+
+proof fn no_route_leaves_a_dead_end(street: Street, route: [Int]) {
+  require is_lost(street)
+  claim is_lost(end_of(street, route))
+
+  later = end_of(street, route)
+  prove every rest: AnyRoute { end_of(later, rest.lanes).matching_color() is none } by {
+    whole = AnyRoute { lanes: route + rest.lanes }
+    routes_join(street, route, rest.lanes)
+    prove end_of(street, whole.lanes).matching_color() is none
+  }
+
+  prove every rest: List<Int> { end_of(later, rest).matching_color() is none } by {
+    prove end_of(later, AnyRoute { lanes: rest }.lanes).matching_color() is none
+  }
+}
+
+proof fn routes_join(start: Street, first: [Int], second: [Int]) {
+  claim end_of(start, first + second) == end_of(end_of(start, first), second)
+
+  if second.size > 0 { routes_join(start, first, second[..second.size - 1]) }
 }

@@ -2,7 +2,6 @@ import random
 import ./advice { Report }
 import ./inquiry { Inquiry }
 import ./model
-import ./notation
 import ./samples { sample_street, street_of }
 
 fn game_of(code: Str, moves: [Int]) -> Game {

@@ -3,7 +3,7 @@
 // A pair changes the three counts by -1, -1 and +2, which are all the same when divided by three.
 // So two counts that leave different remainders always will, and can never both be zero.
 import ./color { Color }
-import ./route { end_of, has_no_route }
+import ./route { AnyRoute, end_of, has_no_route }
 import ./street { Street }
 
 pub fn remainder(street: Street, color: Color) -> Int {
@@ -35,7 +35,7 @@ pub proof fn a_route_keeps_the_ruling(start: Street, route: [Int], color: Color)
   last = route.last() else return
   earlier = route[..route.size - 1]
   a_route_keeps_the_ruling(start, earlier, color)
-  if start.has_lane(last) { a_move_keeps_the_ruling(end_of(start, earlier), last, color) }
+  if 0 <= last < start.lanes.size { a_move_keeps_the_ruling(end_of(start, earlier), last, color) }
 }
 
 // Nobody is told to give up on a color that some route, however long, would have reached.
@@ -45,5 +45,9 @@ pub proof fn a_ruled_out_color_has_no_route(start: Street, color: Color) {
 
   prove every route: List<Int> { not end_of(start, route).is_all(color) } by {
     a_route_keeps_the_ruling(start, route, color)
+  }
+
+  prove every route: AnyRoute { not end_of(start, route.lanes).is_all(color) } by {
+    a_route_keeps_the_ruling(start, route.lanes, color)
   }
 }

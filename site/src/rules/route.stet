@@ -8,7 +8,7 @@ pub spec fn end_of(start: Street, route: [Int]) -> Street {
 
   last = route.last() else return start
   before = end_of(start, route[..route.size - 1])
-  if before.has_lane(last) { before.advanced(last) } else { before }
+  if 0 <= last < before.lanes.size { before.advanced(last) } else { before }
 }
 
 pub fn follow(start: Street, route: [Int]) -> Street {
@@ -52,8 +52,13 @@ pub spec fn has_no_win_under(start: Street, moves: Int) -> Bool {
   every color: Color { has_no_route_under(start, color, moves) }
 }
 
+// Unlike a List, this has no greatest size, so there's always room for one more move.
+pub spec data AnyRoute { lanes: [Int] }
+
+// The second half implies the first, which is the form that most proofs need.
 pub spec fn has_no_route(start: Street, color: Color) -> Bool {
-  every route: List<Int> { not end_of(start, route).is_all(color) }
+  (every route: List<Int> { not end_of(start, route).is_all(color) })
+    and (every route: AnyRoute { not end_of(start, route.lanes).is_all(color) })
 }
 
 pub spec fn leads_to(start: Street, street: Street, moves: Int) -> Bool {

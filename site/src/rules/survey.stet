@@ -2,8 +2,8 @@
 // first that it finds is a shortest one.
 import ./color { Color }
 import ./route {
-  Trail, end_of, has_arrangements_in_all, has_arrangements_within, has_no_route, has_no_route_under,
-  leads_to, solves,
+  AnyRoute, Trail, end_of, has_arrangements_in_all, has_arrangements_within, has_no_route,
+  has_no_route_under, leads_to, solves,
 }
 import ./street { Street }
 
@@ -117,6 +117,9 @@ fn Survey.go_deeper(edit self) -> Step {
 
   if @next_layer.is_empty() {
     prove every route: List<Int> { @depths.has(end_of(@start, route)) } by { has_seen(self, route) }
+    prove every route: AnyRoute { @depths.has(end_of(@start, route.lanes)) } by {
+      has_seen(self, route.lanes)
+    }
 
     return :exhausted
   }
