@@ -147,7 +147,6 @@ proof fn a_dead_end_lasts(game: Game, dead: Int, done: Int) {
   claim is_lost(game.street_after(done))
 
   (before, after) = (game.moves[..dead], game.moves[dead..done])
-  prove before + after == game.moves[..done]
   routes_join(game.start, before, after)
   no_route_leaves_a_dead_end(game.street_after(dead), after)
 }
@@ -158,13 +157,10 @@ proof fn no_route_leaves_a_dead_end(street: Street, route: [Int]) {
 
   later = end_of(street, route)
   prove every rest: AnyRoute { end_of(later, rest.lanes).matching_color() is none } by {
-    whole = AnyRoute { lanes: route + rest.lanes }
     routes_join(street, route, rest.lanes)
-    prove end_of(street, whole.lanes).matching_color() is none
-  }
 
-  prove every rest: List<Int> { end_of(later, rest).matching_color() is none } by {
-    prove end_of(later, AnyRoute { lanes: rest }.lanes).matching_color() is none
+    // A win from there would make a longer one from here.
+    prove end_of(street, AnyRoute { lanes: route + rest.lanes }.lanes).matching_color() is none
   }
 }
 
