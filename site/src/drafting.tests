@@ -56,3 +56,61 @@ test "nothing is set aside for the untouched sample, or for a street that's the 
 
   expect offered_count(tab) == 0 and saved_draft(tab) == "Er__-W_b_"
 }
+
+const no_room = "There's no room to set your street aside, so it was kept."
+
+// Takes all but about 2,000 characters of the browser's 5 MB, so that the rest is quick to fill.
+fn open_nearly_full(address: Str, browser: Str = "tab") -> BrowserTab {
+  tab = open_page(address, browser: browser)
+  tab.store(:local, "ballast", "x".repeat(5 * 1024 * 1024 - 2000))
+  tab
+}
+
+// Adds a filler, so that what's stored beside the ballast comes to so many characters.
+fn fill_to(tab: BrowserTab, characters: Int) {
+  tab.store(:local, "filler", "")
+  keys = tab.stored_keys(:local).filter(key => key != "ballast")
+  used = keys.sum(key => key.size + (tab.stored(:local, key)?.size else 0))
+  tab.store(:local, "filler", "x".repeat(characters - used))
+}
+
+// How many characters fit beside the ballast, to within eight. Stet takes some for itself, and
+// storing too much fails a test, so this goes up until the page can't save its sound setting.
+fn capacity() -> Int {
+  tab = open_nearly_full("/", browser: "gauge")
+  var characters = 1800
+  loop {
+    fill_to(tab, characters)
+    tab.click("Sound")
+    if tab.stored(:local, "sound") is none { break }
+    tab.store(:local, "sound", none)
+    characters += 9
+  }
+
+  tab.close()
+  characters
+}
+
+test "a street that there's no room to set aside is kept, until there is room" {
+  set_time_limit(5m)
+  (mine, link) = ("Erb_r_-Wr_y__-E_y_b_", "Ebb__-W__y_-E___r")
+  tab = open_nearly_full("/?workshop=open")
+  tab.click("Lane 1, spot 1")
+  fill_to(tab, capacity())
+  tab.visit("/?street={link}")
+  tab.click("Examine or change it")
+  expect saved_draft(tab) == mine and tab.is_visible(no_room)
+
+  tab.click("Lay out a street")
+  expect offered_count(tab) == 0 and tab.texts(css(".count"))[0] == "3 red, remainder 0"
+  tab.reload()
+  tab.click("Play this street")
+  expect tab.address() == "/?street={mine}"
+
+  tab.store(:local, "filler", none)
+  tab.visit("/?street={link}")
+  tab.click("Examine or change it")
+  expect saved_draft(tab) == link and offered_count(tab) == 1 and not tab.is_visible(no_room)
+  tab.click("Bring back street 1")
+  expect saved_draft(tab) == mine
+}
