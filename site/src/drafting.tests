@@ -114,3 +114,49 @@ test "a street that there's no room to set aside is kept, until there is room" {
   tab.click("Bring back street 1")
   expect saved_draft(tab) == mine
 }
+
+fn saved_shelf(tab: BrowserTab) -> List<Text> {
+  json.try_decode<Shelf>(tab.stored(:local, "set_aside") else "")?.codes else []
+}
+
+test "however little room there is, another street replaces a saved one only if that's set aside" {
+  set_time_limit(10m)
+  var dice = random.new(3), outcomes = Set<(Bool, Bool)>()
+  full = capacity()
+  tab = open_nearly_full("/?workshop=open")
+  tab.click("Lane 1, spot 1")
+  for _ in 0..24 {
+    room = [0, 0, 15, 30, 200][dice.below(5)]
+    fill_to(tab, full - room)
+
+    // An edit that makes the street longer may not be saved. Another tab's may not have been heard.
+    match dice.below(4) {
+      0 => tab.click("Shuffle")
+      1 => tab.click("More spots")
+      2 => {
+        theirs = saved_draft(tab)?.replace("E", "W") else panic("no draft is saved")
+        tab.store(:local, "draft", json.encode(theirs), is_heard: false)
+      }
+      else => tab.click("Lane 2, spot 1")
+    }
+
+    mine = saved_draft(tab) else panic("no draft is saved")
+    is_bringing_back = offered_count(tab) > 0 and dice.below(2) == 0
+    if is_bringing_back {
+      tab.click("Bring back street {1 + dice.below(offered_count(tab))}")
+    } else {
+      link = sample_street(u32(dice.below(50)), max_lanes: 3, max_length: 4)
+      tab.visit("/?street={notation.write(link)}")
+      tab.click("Examine or change it")
+    }
+
+    expect saved_draft(tab) == mine or saved_shelf(tab).has(mine)
+    is_refused = tab.is_visible(no_room)
+    if is_refused { expect saved_draft(tab) == mine and room < 200 }
+    outcomes.add((is_bringing_back, is_refused))
+    tab.visit("/?workshop=open")
+    expect offered_count(tab) == saved_shelf(tab).size
+  }
+
+  expect outcomes.size == 4
+}
