@@ -3,6 +3,7 @@ import json { Json }
 import router
 import storage
 import extra/undo
+import widgets/toasts
 import ./address
 import ./rules/color { Color }
 import ./rules/layout
@@ -11,10 +12,13 @@ import ./rules/street { Street }
 
 const sample = notation.parse("E_b_r_-Wr_y__-E_y_b_") else panic("the sample isn't a street")
 
+const draft_key = "draft"
+const shelf_key = "set_aside"
+
 var history = undo.History<Street>.new()
 
 // Undo mustn't wipe out what another tab has done.
-live saved_code = storage.slot("draft", Text(""), on.outside_change: @history.clear())
+live saved_code = storage.slot(draft_key, Text(""), on.outside_change: @history.clear())
 
 pub live draft = notation.parse(@saved_code.value) else sample
 pub live can_undo = @history.can_undo()
@@ -24,7 +28,7 @@ pub live can_undo = @history.can_undo()
 data Shelf { codes: List<Text> = [] }
 Shelf is Json
 
-live shelf = storage.slot("set_aside", Shelf {})
+live shelf = storage.slot(shelf_key, Shelf {})
 pub live set_aside = @shelf.value.codes.filter_map(code => notation.parse(code))
 
 // What a press puts in a spot, where none is a gap.
@@ -45,18 +49,43 @@ pub fn clear() { revise(layout.emptied(@draft)) }
 pub fn shuffle() { revise(layout.shuffled(@draft, u32(Random.below(1 << 30)))) }
 
 // Makes a street the draft, and sets aside the one that was there, unless nobody has touched it.
-pub fn switch_to(street: Street) {
-  if street != @draft and @saved_code.found is some(code) {
-    @shelf.change(it => if not it.codes.has(code) { it.codes.push(code) })
+// Returns false if a saved street has to stay, since there's no room for it.
+pub fn switch_to(street: Street) -> ignorable Bool {
+  if street == @draft { return true }
+  if stored<Text>(draft_key) is some(code) and not shelve_for_good(code) {
+    toasts.show("There's no room to set your street aside, so it was kept.", kind: :warning)
+    return false
   }
 
+  // This differs from what's stored if its last edit couldn't be saved.
+  if @saved_code.found is some(code) { shelve(code) }
   revise(street)
+  true
 }
 
 // Takes a street to the workshop.
 pub fn adopt(street: Street) {
-  switch_to(street)
-  router.push(address.workshop)
+  if switch_to(street) { router.push(address.workshop) }
+}
+
+// What a reload would find. A slot's own value includes the changes that it couldn't save.
+fn stored<T: Json + Copy + Owned>(key: Str) -> T? {
+  json.try_decode<T>(try Storage.get(:local, key))
+}
+
+fn shelve(code: Text) {
+  @shelf.change(it => if not it.codes.has(code) { it.codes.push(code) })
+}
+
+// Returns whether the street can be brought back, even after a reload.
+fn shelve_for_good(code: Text) -> Bool {
+  // Without this trial, the shelf would show a street that it had failed to save.
+  if Storage.set(:local, "room_test", json.encode(Shelf { codes: [code] })) {
+    _ = Storage.set(:local, "room_test", none)
+    shelve(code)
+  }
+
+  stored<Shelf>(shelf_key) is some(kept) and kept.codes.has(code)
 }
 
 fn revise(next: Street) {

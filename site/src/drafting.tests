@@ -60,8 +60,8 @@ test "nothing is set aside for the untouched sample, or for a street that's the 
 const no_room = "There's no room to set your street aside, so it was kept."
 
 // Takes all but about 2,000 characters of the browser's 5 MB, so that the rest is quick to fill.
-fn open_nearly_full(address: Str, browser: Str = "tab") -> BrowserTab {
-  tab = open_page(address, browser: browser)
+fn open_nearly_full() -> BrowserTab {
+  tab = open_page("/?workshop=open")
   tab.store(:local, "ballast", "x".repeat(5 * 1024 * 1024 - 2000))
   tab
 }
@@ -76,8 +76,7 @@ fn fill_to(tab: BrowserTab, characters: Int) {
 
 // How many characters fit beside the ballast, to within eight. Stet takes some for itself, and
 // storing too much fails a test, so this goes up until the page can't save its sound setting.
-fn capacity() -> Int {
-  tab = open_nearly_full("/", browser: "gauge")
+fn capacity(tab: BrowserTab) -> Int {
   var characters = 1800
   loop {
     fill_to(tab, characters)
@@ -87,16 +86,16 @@ fn capacity() -> Int {
     characters += 9
   }
 
-  tab.close()
+  tab.reload()
   characters
 }
 
 test "a street that there's no room to set aside is kept, until there is room" {
   set_time_limit(5m)
   (mine, link) = ("Erb_r_-Wr_y__-E_y_b_", "Ebb__-W__y_-E___r")
-  tab = open_nearly_full("/?workshop=open")
+  tab = open_nearly_full()
   tab.click("Lane 1, spot 1")
-  fill_to(tab, capacity())
+  fill_to(tab, capacity(tab))
   tab.visit("/?street={link}")
   tab.click("Examine or change it")
   expect saved_draft(tab) == mine and tab.is_visible(no_room)
@@ -122,11 +121,11 @@ fn saved_shelf(tab: BrowserTab) -> List<Text> {
 test "however little room there is, another street replaces a saved one only if that's set aside" {
   set_time_limit(10m)
   var dice = random.new(3), outcomes = Set<(Bool, Bool)>()
-  full = capacity()
-  tab = open_nearly_full("/?workshop=open")
+  tab = open_nearly_full()
   tab.click("Lane 1, spot 1")
-  for _ in 0..24 {
-    room = [0, 0, 15, 30, 200][dice.below(5)]
+  full = capacity(tab)
+  for step in 0..16 {
+    room = [200, 0, 15, 30][step % 4]
     fill_to(tab, full - room)
 
     // An edit that makes the street longer may not be saved. Another tab's may not have been heard.
@@ -141,7 +140,7 @@ test "however little room there is, another street replaces a saved one only if 
     }
 
     mine = saved_draft(tab) else panic("no draft is saved")
-    is_bringing_back = offered_count(tab) > 0 and dice.below(2) == 0
+    is_bringing_back = step / 4 % 2 == 1
     if is_bringing_back {
       tab.click("Bring back street {1 + dice.below(offered_count(tab))}")
     } else {

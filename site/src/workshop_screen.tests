@@ -99,6 +99,15 @@ test "a street can still be laid out when the browser won't save it" {
   tab.click("Lane 1, spot 1")
   tab.click("Lane 1, spot 3")
   expect tab.texts(css(".count"))[0] == "4 red, remainder 1"
+
+  // Nothing is saved, so nothing saved is at stake, and another street can still be examined.
+  for control in ["Play this street", "Lay out a street", "Clear", "Play", "Examine or change it"] {
+    tab.click(control)
+  }
+
+  expect tab.address() == workshop and tab.texts(css(".count"))[0] == "4 red, remainder 1"
+  tab.click("Bring back street 1")
+  expect tab.texts(css(".count"))[0] == "0 red, remainder 0"
 }
 
 test "someone's own street outlasts a look at a friend's, in a tab that's then closed" {
