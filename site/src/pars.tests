@@ -1,4 +1,4 @@
-import test_tabs { css, wait }
+import test_tabs { BrowserTab, css, wait }
 import ./helpers {
   ask_for_hint, card, is_working_out_par, open_page, par_words, play, score, streets_won,
 }
@@ -67,4 +67,60 @@ test "the card compares a win with par once that's known" {
   expect is_working_out_par(tab) and card(tab) == "All blue in 11 moves"
   _ = par_words(tab)
   expect card(tab) == "All blue in 11 moves That's the fewest possible."
+}
+
+// The search gives up here, having ruled out every win of fewer than 10 moves.
+const close_code = "E__byyy-E_ryyrb-E__yry_-Wr_y_yr"
+const in_ten: List<Int> = [1, 1, 4, 2, 1, 4, 3, 2, 3, 2]
+const in_eleven: List<Int> = [1, 1, 1, 1, 2, 3, 1, 4, 2, 3, 1]
+const at_least_ten = "Par is undecided, but is at least 10 moves."
+
+fn expect_par_of_ten(tab: BrowserTab) {
+  expect par_words(tab) == "This one is a Downpour, with a par of 10 moves."
+  expect card(tab) == "All yellow in 10 moves That's the fewest possible."
+  expect score(tab) == ["Moves 10", "Par 10", "Best 10"] and tab.is_visible("New Downpour")
+  expect streets_won(tab) == ["{close_code} Best 10 with a star"]
+}
+
+test "a best that equals the at-least figure is the par, whichever is found first" {
+  set_time_limit(5m)
+  tab = open_page("/?street={close_code}")
+  expect par_words(tab).ends_with("If there's a route, it takes at least 10 moves.")
+  play(tab, in_ten)
+  expect_par_of_ten(tab)
+  tab.reload()
+  expect_par_of_ten(tab)
+
+  other = open_page("/?street={close_code}", browser: "other")
+  play(other, in_ten)
+  expect is_working_out_par(other)
+  expect_par_of_ten(other)
+}
+
+test "a longer win ends the doubt, even across a reload, and leaves par undecided" {
+  set_time_limit(5m)
+  tab = open_page("/?street={close_code}")
+  play(tab, in_eleven)
+  expect par_words(tab) == at_least_ten and card(tab) == "All yellow in 11 moves"
+  expect score(tab) == ["Moves 11", "Best 11"] and streets_won(tab) == ["{close_code} Best 11"]
+
+  tab.click("Restart")
+  tab.reload()
+  expect tab.texts(css(".par")) == ["Working out par…"] and par_words(tab) == at_least_ten
+  play(tab, in_ten)
+  expect_par_of_ten(tab)
+}
+
+test "a hint's route ends the doubt about its own street, and no other" {
+  set_time_limit(5m)
+  tab = open_page("/?street={close_code}")
+  expect par_words(tab).contains("may have no answer")
+  expect ask_for_hint(tab).starts_with("Advance lane ") and par_words(tab) == at_least_ten
+  expect score(tab) == ["Moves 0"]
+
+  tab.visit("/?street=Wr_y_y__-E___rb_r-W_br_yy_")
+  expect ask_for_hint(tab)
+    == "Undecided. The search gave up before it found a route, but there may be one."
+  expect par_words(tab)
+    == "Par is undecided, and this one may have no answer. If there's a route, it takes at least 15 moves."
 }
