@@ -2,9 +2,11 @@
 import ./address
 import ./hints
 import ./playing
+import ./progress
 import ./rules/par { Par, ParSearch }
 import ./rules/par_book { ParBook }
 import ./rules/street { Street }
+import ./wording
 
 const survey_size = 250_000
 
@@ -14,6 +16,25 @@ var known = ParBook()
 pub live finding = @known.get(playing.level.street())
 
 pub live moves = playing.level.as_puzzle()?.par else @finding?.moves()
+
+pub live sentence = if @finding is some(found) {
+  wording.par(found)
+} else {
+  "Working out par… This one may have no answer."
+}
+
+// The page never doubts a street while it shows a win, or a way to one.
+tested claim if progress.best(playing.level.street()) is not none
+    or playing.game.is_won()
+    or hints.hinted_lane is not none
+    or hints.advises_undo {
+  not @sentence.contains("may have no answer")
+}
+
+// Nor does it leave par undecided beside a best that it says can't be beaten.
+tested claim if progress.best(playing.level.street()) is some(best) {
+  not @sentence.contains("at least {best} ")
+}
 
 pub fn learn(street: Street, par: Par) {
   proved require par.is_true_of(street) and par.looked_far_enough(street)

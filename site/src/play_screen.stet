@@ -127,13 +127,7 @@ view Briefing() {
     } else {
       <h2>"A Side Street"</h2>
       <p>"Press a lane to walk it one step, and try to make every umbrella match."</p>
-      <p class="par" role="status">
-        if pars.finding is some(found) {
-          {wording.par(found)}
-        } else {
-          "Working out par… This one may have no answer."
-        }
-      </p>
+      <p class="par" role="status">{pars.sentence}</p>
       <button class="link" on.click={drafting.adopt(playing.game.start)}>
         "Examine or change it"
       </button>
