@@ -43,7 +43,7 @@ pub view Help(on.close) {
         </p>
         <h3>"Par"</h3>
         <p>
-          "For a link or a street of your own, the page works out par while you play. It tries every route, shortest first, up to 250,000 arrangements. Then it gives the par and its grade, or says why there's none, or that it's undecided. Any par under 5 is a Drizzle, and any over 6 a Downpour."
+          "For a link or a street of your own, the page works out par while you play. It tries every route, shortest first, up to 250,000 arrangements. Then it gives the par and its grade, or says why there's none, or that it's undecided and takes at least so many moves. Win in just that many, and that's the par. Any par under 5 is a Drizzle, and any over 6 a Downpour."
         </p>
         <h3>"Bests and stars"</h3>
         <p>

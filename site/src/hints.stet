@@ -2,7 +2,7 @@
 import ./address
 import ./playing
 import ./rules/color { Color }
-import ./rules/guidance { guide }
+import ./rules/guidance { guide, knows_a_win }
 import ./rules/hint_book { HintBook }
 import ./rules/inquiry { Finding }
 import ./rules/par { Par }
@@ -27,6 +27,8 @@ pub live looks_back = @hint is some(:undo(_, _) | :unwinnable | :undecided(_) | 
 pub live advises_undo = @hint is some(:undo(_, _))
 
 pub live hinted_lane = if @hint is some(:follow(_, route, _)) { route.first() } else { none }
+
+pub live has_route = knows_a_win(@known, playing.game)
 
 pub fn ask() {
   playing.stop_watching()

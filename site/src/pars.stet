@@ -15,16 +15,22 @@ var known = ParBook()
 // It's none while the search is going on, and a puzzle needs none.
 pub live finding = @known.get(playing.level.street())
 
-pub live moves = playing.level.as_puzzle()?.par else @finding?.moves()
+live best = progress.best(playing.level.street())
 
-pub live sentence = if @finding is some(found) {
-  wording.par(found)
-} else {
-  "Working out par… This one may have no answer."
-}
+pub live moves = playing.level.as_puzzle()?.par else @finding?.moves_given(@best)
+
+// A win stays known after the game has left it behind, or its best has been removed.
+var winnable = Set<Street>()
+
+live is_winnable = @winnable.has(playing.level.street())
+  or @best is not none
+  or playing.game.is_won()
+  or hints.has_route
+
+pub live sentence = wording.par(@finding, @best, @is_winnable)
 
 // The page never doubts a street while it shows a win, or a way to one.
-tested claim if progress.best(playing.level.street()) is not none
+tested claim if @best is not none
     or playing.game.is_won()
     or hints.hinted_lane is not none
     or hints.advises_undo {
@@ -32,15 +38,19 @@ tested claim if progress.best(playing.level.street()) is not none
 }
 
 // Nor does it leave par undecided beside a best that it says can't be beaten.
-tested claim if progress.best(playing.level.street()) is some(best) {
-  not @sentence.contains("at least {best} ")
-}
+tested claim if @best is some(best) { not @sentence.contains("at least {best} ") }
 
 pub fn learn(street: Street, par: Par) {
   proved require par.is_true_of(street) and par.looked_far_enough(street)
 
   @known.remember(street, par)
   hints.learn_par(street, par)
+}
+
+task note_win {
+  restart on playing.level, @is_winnable
+
+  if @is_winnable { @winnable.add(playing.level.street()) }
 }
 
 task work_out {

@@ -124,3 +124,26 @@ test "a hint's route ends the doubt about its own street, and no other" {
   expect par_words(tab)
     == "Par is undecided, and this one may have no answer. If there's a route, it takes at least 15 moves."
 }
+
+test "a route from later in the game ends the doubt, which Restart and leaving don't bring back" {
+  set_time_limit(5m)
+  tab = open_page("/?street={close_code}")
+  play(tab, in_ten[..8])
+  expect tab.texts(css(".par")) == ["Working out par… This one may have no answer."]
+  expect ask_for_hint(tab).ends_with("all yellow in 2 moves.")
+  for control in ["Restart", "Puzzle 1: First Drops"] { tab.click(control) }
+  tab.back()
+  expect tab.texts(css(".par")) == ["Working out par…"] and par_words(tab) == at_least_ten
+}
+
+test "a win of Watch's ends the doubt, but settles no par" {
+  set_time_limit(5m)
+  tab = open_page("/?street={close_code}")
+  lanes = in_ten.map(lane => "{lane - 1}").join(",")
+  kept = "\{\"start\":\"{close_code}\",\"moves\":[{lanes}],\"watched\":10}"
+  tab.store(:session, "game", kept, is_heard: false)
+  tab.reload()
+  expect par_words(tab) == at_least_ten and score(tab) == ["Moves 10"]
+  tab.click("Undo")
+  expect par_words(tab) == at_least_ten and streets_won(tab).is_empty()
+}

@@ -151,27 +151,45 @@ pub fn reason(finding: Finding, street: Street, color: Color) -> Text {
   }
 }
 
-// What the briefing says of a street's par.
-pub fn par(found: Par) -> Text {
-  claim result.starts_with("There's no par") == (found is :matched | :ruled_out | :ran_out(_))
-  claim result.contains("may have no answer") == (found is :undecided(_))
-  claim match found {
-    :known(_, route) => result.starts_with("This one is a {grade.of_par(route.size).title},")
-      and result.ends_with(" {moves(route.size)}.")
-    :matched => result.contains("matches already")
-    :ruled_out => result.contains("the remainders rule out every color")
-    :ran_out(seen) => result.ends_with(" ({seen.with_commas()} in all).")
-    :undecided(fewest) => result.ends_with(" at least {moves(fewest)}.")
+// What the briefing says of a street's par. `finding` is none while the search is going on.
+pub fn par(finding: Par?, best: Int?, is_winnable: Bool) -> Text {
+  spec exact = finding?.moves_given(best)
+  claim result.starts_with("Working out par…") == (finding is none)
+  claim result.starts_with("There's no par")
+    == (finding is some(:matched | :ruled_out | :ran_out(_)))
+  claim result.contains("may have no answer")
+    == (finding is none | some(:undecided(_)) and exact is none and not is_winnable)
+
+  claim if exact is some(count) {
+    result.starts_with("This one is a {grade.of_par(count).title},")
+      and result.ends_with(" {moves(count)}.")
   }
 
-  match found {
-    :known(_, route) =>
-      "This one is a {grade.of_par(route.size).title}, with a par of {moves(route.size)}."
-    :matched => "There's no par, since the street matches already."
-    :ruled_out => "There's no par, since the remainders rule out every color."
-    :ran_out(seen) => "There's no par, since the search found no route, and tried every arrangement ({seen.with_commas()} in all)."
-    :undecided(fewest) => "Par is undecided, and this one may have no answer. If there's a route, it takes at least {moves(fewest)}."
+  claim match finding {
+    some(:matched) => result.contains("matches already")
+    some(:ruled_out) => result.contains("the remainders rule out every color")
+    some(:ran_out(seen)) => result.ends_with(" ({seen.with_commas()} in all).")
+    some(:undecided(fewest)) => if exact is none {
+      result.starts_with("Par is undecided") and result.ends_with(" at least {moves(fewest)}.")
+    }
+    some(:known(_, _)) | none => true
   }
+
+  match finding {
+    none if is_winnable => "Working out par…"
+    none => "Working out par… This one may have no answer."
+    some(:known(_, route)) => exact_par(route.size)
+    some(:matched) => "There's no par, since the street matches already."
+    some(:ruled_out) => "There's no par, since the remainders rule out every color."
+    some(:ran_out(seen)) => "There's no par, since the search found no route, and tried every arrangement ({seen.with_commas()} in all)."
+    some(:undecided(fewest)) if best == fewest => exact_par(fewest)
+    some(:undecided(fewest)) if is_winnable => "Par is undecided, but is at least {moves(fewest)}."
+    some(:undecided(fewest)) => "Par is undecided, and this one may have no answer. If there's a route, it takes at least {moves(fewest)}."
+  }
+}
+
+fn exact_par(count: Int) -> Text {
+  "This one is a {grade.of_par(count).title}, with a par of {moves(count)}."
 }
 
 fn lanes(route: [Int]) -> Text {

@@ -4,7 +4,7 @@ import ./color { Color }
 import ./game { Game }
 import ./hint_book { HintBook }
 import ./remainders
-import ./route { AnyRoute, end_of, has_no_route, solves }
+import ./route { AnyRoute, end_of, is_lost, solves }
 import ./street { Street }
 
 // Unless `is_dead_end`, the search gave up on the street in play, which may still have a route.
@@ -17,10 +17,6 @@ pub type Guidance =
   | undecided(is_dead_end: Bool)
   // There's nothing to tell until this street has been searched.
   | looking(street: Street, is_earlier: Bool)
-
-pub spec fn is_lost(street: Street) -> Bool {
-  every color: Color { has_no_route(street, color) }
-}
 
 // Everything that a hint tells the player.
 pub spec fn Guidance.is_true_of(self, game: Game) -> Bool {
@@ -127,6 +123,22 @@ fn leap_back(known: [Advice?], last: Int) -> Int {
   first = (known[..last].find_last_where(it => it is not none) else -1) + 1
   dead_ends = known.size - 1 - last
   last - min(max(0, dead_ends - 1), (last - first) / 2)
+}
+
+// Whether a route is known from somewhere in the game, which shows that its street can be won.
+pub fn knows_a_win(book: HintBook, game: Game) -> Bool {
+  claim if result { not is_lost(game.start) }
+  claim every done in 0..=game.moves.size {
+    if book.get(game.street_after(done)) is some(:follow(_, _, _)) { result }
+  }
+
+  prove every done in 0..=game.moves.size {
+    not is_lost(game.start) or is_lost(game.street_after(done))
+  } by {
+    if is_lost(game.start) { a_dead_end_lasts(game, 0, done) }
+  }
+
+  game.streets().any(street => book.has_route(street))
 }
 
 // Undoing as advised leads to a hint whose route wins, with no more searching.

@@ -8,7 +8,7 @@ import ./color { Color }
 import ./inquiry { Finding }
 import ./par { Par }
 import ./remainders
-import ./route { end_of, has_no_win_under, is_far_from_a_win, solves }
+import ./route { end_of, has_no_win_under, is_far_from_a_win, is_lost, solves }
 import ./street { Street }
 
 pub type HintBook { hints: Map<Street, Advice> = Map(), searched_in_vain: Set<Street> = Set() }
@@ -51,6 +51,14 @@ pub fn HintBook.get(self, street: Street) -> Advice? {
 
   hint = try @hints.get(street)
   if hint.is_final() or @searched_in_vain.has(street) { hint } else { none }
+}
+
+// Whether a route from the street is known, even if a hint would still look for a shorter one.
+pub fn HintBook.has_route(self, street: Street) -> Bool {
+  claim if result { not is_lost(street) }
+  claim if @get(street) is some(:follow(_, _, _)) { result }
+
+  @hints.get(street) is some(:follow(_, _, _))
 }
 
 // Takes the answer of a search from this street.

@@ -42,7 +42,7 @@ pub spec fn Par.looked_at(self, street: Street, count: Int) -> Bool {
 // claim.
 pub spec fn Par.looked_far_enough(self, street: Street) -> Bool { @looked_at(street, 250_000) }
 
-// The figure that the page shows as par.
+// The par, if the search found it.
 pub fn Par.moves(self) -> Int? {
   claim (result is not none) == (self is :known(_, _))
 
@@ -54,11 +54,29 @@ pub fn Par.moves(self) -> Int? {
   if self is :known(_, route) { route.size } else { none }
 }
 
+// The figure that the page shows as par, to a player who has this best.
+pub fn Par.moves_given(self, best: Int?) -> Int? {
+  claim if @moves() is not none { result == @moves() }
+  claim if self is :undecided(fewest) { (result is not none) == (best == fewest) }
+
+  // It's exact, as long as the best is the length of a win.
+  claim every street: Street {
+    if @is_true_of(street) and (if best is some(won) { has_win_in(street, won) }) {
+      if result is some(moves) { has_par(street, moves) }
+    }
+  }
+
+  if self is :undecided(fewest) and best == fewest { best } else { @moves() }
+}
+
+pub spec fn has_win_in(street: Street, moves: Int) -> Bool {
+  any route: List<Int> {
+    route.size == moves and (any color: Color { solves(street, route, color) })
+  }
+}
+
 pub spec fn has_par(street: Street, moves: Int) -> Bool {
-  has_no_win_under(street, moves)
-    and (any route: List<Int> {
-      route.size == moves and (any color: Color { solves(street, route, color) })
-    })
+  has_no_win_under(street, moves) and has_win_in(street, moves)
 }
 
 // The par that a shortest route gives.

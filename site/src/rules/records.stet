@@ -59,18 +59,18 @@ pub fn Records.record(edit self, game: Game) {
 
 // Whether the street has a best, and this par would be news beside it.
 pub fn Records.lacks_par(self, street: Street, par: Par) -> Bool {
-  par.moves() is some(moves)
+  par.moves_given(@best(street)) is some(moves)
     and @best(street) is not none
     and @pars.get(notation.write(street)) != moves
 }
 
 pub fn Records.note_par(edit self, street: Street, par: Par) {
   claim identical(@fewest_moves, old @fewest_moves)
-  claim if @best(street) is not none and par.moves() is some(moves) {
+  claim if @best(street) is not none and par.moves_given(@best(street)) is some(moves) {
     @pars.get(notation.write(street)) == moves
   }
 
-  if @lacks_par(street, par) and par.moves() is some(moves) {
+  if @lacks_par(street, par) and par.moves_given(@best(street)) is some(moves) {
     @pars[notation.write(street)] = moves
   }
 }

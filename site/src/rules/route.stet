@@ -61,6 +61,10 @@ pub spec fn has_no_route(start: Street, color: Color) -> Bool {
     and (every route: AnyRoute { not end_of(start, route.lanes).is_all(color) })
 }
 
+pub spec fn is_lost(street: Street) -> Bool {
+  every color: Color { has_no_route(street, color) }
+}
+
 pub spec fn leads_to(start: Street, street: Street, moves: Int) -> Bool {
   opaque
 
