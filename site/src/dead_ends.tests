@@ -193,3 +193,22 @@ test "after any moves, asking changes nothing, and taking the advice wins" {
 
   expect dead_ends > 0
 }
+
+// Its par is 2, but none of the 80,431 arrangements that follow lane 2 wins.
+const trap = "/?street=W_byy_-Ey___b-W_byy_"
+
+test "a dead end that's too large for the first search is settled, and so is all the way out" {
+  set_time_limit(10m)
+  tab = open_page(trap)
+  for key in ("2" + "123".repeat(20)).chars { tab.press("{key}") }
+  tab.click("Hint")
+
+  // On the test's clock, a search that gives up takes a quarter of a second.
+  expect becomes_true(1.5s, () => hint(tab) == "Dead end. Undo 61 moves.")
+  for left in reverse 1..=61 {
+    expect hint(tab) == "Dead end. Undo {left.with_noun("move")}."
+    tab.press("z")
+  }
+
+  expect hint(tab) == "Advance lane 3. That leads to all yellow in 2 moves."
+}
