@@ -4,7 +4,7 @@ import ./color { Color }
 import ./game { Game }
 import ./hint_book { HintBook }
 import ./remainders
-import ./route { AnyRoute, end_of, is_lost, solves }
+import ./route { AnyRoute, end_of, is_lost, is_vast, solves }
 import ./street { Street }
 
 // Unless `is_dead_end`, the search gave up on the street in play, which may still have a route.
@@ -70,6 +70,10 @@ pub fn guide(book: HintBook, game: Game) -> Guidance {
   claim if result is :undo(_, false) | :undecided(false) {
     book.get(game.street) is some(:undecided)
   }
+
+  // Whatever was asked before, nobody is left wondering about a street that's small enough to
+  // settle.
+  claim if result is :undo(_, false) | :undecided(false) { is_vast(game.street) }
 
   // Only the game's own streets are searched, and none twice, so the looking comes to an end.
   claim if result is :looking(street, _) {

@@ -93,3 +93,19 @@ pub spec fn is_far_from_a_win(start: Street) -> Bool {
     has_no_win_under(start, moves) and has_arrangements_within(start, 40_000, moves)
   }
 }
+
+pub spec fn follows_from(start: Street, street: Street) -> Bool {
+  opaque
+
+  any route: AnyRoute { end_of(start, route.lanes) == street }
+}
+
+// Whether so many different arrangements follow from a street, at any distance.
+pub spec fn leads_to_at_least(start: Street, count: Int) -> Bool {
+  any seen: Set<Street> {
+    seen.size >= count and (every street in seen { follows_from(start, street) })
+  }
+}
+
+// Whether README.md's 250,000 arrangements follow, so that a hint may leave the street undecided.
+pub spec fn is_vast(start: Street) -> Bool { leads_to_at_least(start, 250_000) }
