@@ -4,7 +4,7 @@ import ./color { Color }
 import ./game { Game }
 import ./hint_book { HintBook }
 import ./remainders
-import ./route { AnyRoute, end_of, is_lost, is_vast, solves }
+import ./route { AnyRoute, end_of, is_lost, is_vast, routes_join, solves }
 import ./street { Street }
 
 // Unless `is_dead_end`, the search gave up on the street in play, which may still have a route.
@@ -178,10 +178,4 @@ proof fn no_route_leaves_a_dead_end(street: Street, route: [Int]) {
     // A win from there would make a longer one from here.
     prove end_of(street, AnyRoute { lanes: route + rest.lanes }.lanes).matching_color() is none
   }
-}
-
-proof fn routes_join(start: Street, first: [Int], second: [Int]) {
-  claim end_of(start, first + second) == end_of(end_of(start, first), second)
-
-  if second.size > 0 { routes_join(start, first, second[..second.size - 1]) }
 }

@@ -11,6 +11,12 @@ pub spec fn end_of(start: Street, route: [Int]) -> Street {
   if 0 <= last < before.lanes.size { before.advanced(last) } else { before }
 }
 
+pub proof fn routes_join(start: Street, first: [Int], second: [Int]) {
+  claim end_of(start, first + second) == end_of(end_of(start, first), second)
+
+  if second.size > 0 { routes_join(start, first, second[..second.size - 1]) }
+}
+
 pub fn follow(start: Street, route: [Int]) -> Street {
   require every lane in route { start.has_lane(lane) }
   claim result == end_of(start, route)

@@ -1,0 +1,60 @@
+// Gathers every arrangement that follows from a street, nearest first, unless one of them wins. It
+// keeps no routes, and so can go back a move without trying anything twice.
+import ./route { AnyRoute, end_of, follows_from, is_lost, leads_to_at_least, routes_join }
+import ./street { Street }
+
+pub type Step = found_a_win | exhausted | unfinished
+
+pub type Flood {
+  pub readonly start: Street,
+  seen: Set<Street>,
+  // Every move has been tried from the first so many that were seen.
+  pub readonly tried: Int,
+}
+  claim @seen.has(@start) and 0 <= @tried <= @seen.size
+  claim every street in @seen { follows_from(@start, street) and street.matching_color() is none }
+  claim every index in 0..@tried {
+    street = @seen.key_at(index)
+    every lane in 0..street.lanes.size { @seen.has(street.advanced(lane)) }
+  }
+
+pub fn Flood.new(start: Street) -> Flood {
+  require start.matching_color() is none
+  claim result.start == start and result.tried == 0
+
+  Flood { start, seen: Set.of([start]), tried: 0 }
+}
+
+pub fn Flood.seen_count(self) -> Int {
+  claim leads_to_at_least(@start, result) and result >= @tried
+
+  @seen.size
+}
+
+// Tries every move from one more street.
+pub fn Flood.step(edit self) -> Step {
+  claim @start == old @start
+  claim @tried == old @tried + Int(result is :unfinished)
+  claim if result is :exhausted { is_lost(@start) }
+
+  if @tried == @seen.size { return :exhausted }
+  street = copy @seen.key_at(@tried)
+  for lane in 0..street.lanes.size {
+    next = street.advanced(lane)
+    if @seen.has(next) { continue }
+    if next.matching_color() is not none { return :found_a_win }
+    @seen.add(next)
+  }
+
+  @tried += 1
+  :unfinished
+}
+
+// Starts from the street before instead, which this lane led on from.
+pub fn Flood.go_back(edit self, earlier: Street, lane: Int) {
+  require earlier.has_lane(lane), earlier.advanced(lane) == @start, earlier.matching_color() is none
+  claim @start == earlier and @tried == old @tried
+
+  @start = earlier
+  @seen.add(earlier)
+}
