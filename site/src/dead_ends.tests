@@ -2,7 +2,8 @@
 import random
 import test_tabs { BrowserTab, becomes_true, css, wait }
 import ./helpers {
-  ask_for_hint, card, open_page, par_words, play, score, street_in_play, streets_won,
+  ask_for_hint, card, is_working_out_par, open_page, par_words, play, score, street_in_play,
+  streets_won,
 }
 import ./rules/model
 
@@ -111,44 +112,52 @@ test "a hint with a route, or with every color ruled out, doesn't look back" {
   expect shows_no_hint(tab)
 }
 
-test "a street isn't called unwinnable until some search has tried every arrangement" {
+test "a large street that can't be won is called so, though par is still being worked out" {
   set_time_limit(5m)
   tab = open_page("/?street=W_r_yb__r-Wyb_bbyyb")
-  play(tab, [1])
-  expect ask_for_hint(tab)
-    == "Undecided. The search gave up before it found a route, but there may be one."
-  expect lit(tab).is_empty()
+  play(tab, [1, 1, 2, 1, 2, 2])
+  expect ask_for_hint(tab) == unwinnable and lit(tab).is_empty() and is_working_out_par(tab)
   expect par_words(tab).ends_with("(62,147 in all).") and hint(tab) == unwinnable
 }
 
-// Its par is 2, but after lane 2 the search gives up.
-const foggy = "/?street=W_byy_-Ey___b-W_byy_"
+test "a route that the first search misses is given, in place of advice to undo" {
+  set_time_limit(5m)
+  tab = open_page("/?puzzle=11")
+  play(tab, [3, 1, 4, 4, 2, 2])
+  expect ask_for_hint(tab) == "Advance lane 3. That leads to all blue in 12 moves."
+}
+
+// After lane 4, both searches give up.
+const foggy = "/?puzzle=12"
 const gave_up = "Undecided. The search gave up here, but there's a route further back."
 
 test "where the search gave up, the way back is given without calling it a dead end" {
-  set_time_limit(2m)
+  set_time_limit(5m)
   tab = open_page(foggy)
-  play(tab, [2])
+  play(tab, [4])
   expect ask_for_hint(tab) == "{gave_up} Undo 1 move." and lit(tab) == ["Undo"]
   tab.click("Undo")
-  expect hint(tab).ends_with("That leads to all yellow in 2 moves.")
+  expect hint(tab).ends_with("That leads to all yellow in 7 moves.")
 }
 
 test "the look back goes on after an Undo, and waits while the workshop is open" {
-  set_time_limit(5m)
+  set_time_limit(10m)
   tab = open_page(foggy)
-  play(tab, [2, 1, 3, 1, 3])
+  play(tab, [4, 2, 3, 4, 3])
   tab.click("Hint")
 
-  // On the test's clock, that's time for the first of the five searches, but not for all.
+  // On the test's clock, that's time for the first search, but not for the sweep that follows it.
   wait(250ms)
   tab.press("z")
   expect hint(tab) == "Looking for a way…" and lit(tab).is_empty() and score(tab)[0] == "Moves 4"
+  wait(250ms)
   tab.click("Lay out a street")
   wait(5s)
   tab.click("Play")
   expect hint(tab) == "Looking for a way…"
   expect becomes_true(30s, () => hint(tab) == "{gave_up} Undo 4 moves.")
+  tab.press("z")
+  expect hint(tab) == "{gave_up} Undo 3 moves."
 }
 
 // The game and the bests, as they show and as they're stored.

@@ -35,7 +35,7 @@ pub view Help(on.close) {
         </p>
         <h3>"Hints and dead ends"</h3>
         <p>
-          "Hint lights the lane to advance. In a dead end it lights Undo instead, and counts down the fewest moves to take back before it has a route again. It also tells you if the street can't be won even from its start, or if its search leaves that undecided."
+          "Hint lights the lane to advance. In a dead end it lights Undo instead, and counts down the fewest moves to take back before it has a route again. It also tells you if the street can't be won even from its start, or if its search leaves that undecided. Where fewer than 250,000 arrangements can follow, it always settles whether the game can still be won."
         </p>
         <h3>"New streets"</h3>
         <p>

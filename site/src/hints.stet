@@ -18,6 +18,7 @@ live is_asked = @asked_about == playing.game.street
 pub live hint = if @is_asked { guide(@known, playing.game) } else { none }
 
 live to_search = if @hint is some(:looking(street, _)) { street } else { none }
+live needs_sweep = @to_search is some(street) and @known.needs_sweep(street)
 
 pub live is_looking = @to_search is not none
 
@@ -48,7 +49,7 @@ pub fn learn(street: Street, color: Color, finding: Finding) {
 }
 
 pub fn learn_par(street: Street, par: Par) {
-  proved require par.is_true_of(street)
+  proved require par.is_true_of(street) and par.looked_far_enough(street)
 
   @known.learn_par(street, par)
 }
@@ -61,10 +62,19 @@ task forget_question {
 
 task answer {
   // Looking back can take many searches, which would slow the workshop's own.
-  run while not (@looks_back and address.is_in_workshop)
+  run while not @needs_sweep and not (@looks_back and address.is_in_workshop)
   restart on @to_search
 
   street = copy (@to_search else return)
   found = await searching.find_advice(street)
   @known.remember(street, found)
+}
+
+task sweep_back {
+  run while @needs_sweep and not address.is_in_workshop
+  restart on playing.game
+
+  game = copy playing.game
+  brink = await searching.find_brink(game)
+  @known.learn_brink(game, brink)
 }

@@ -1,10 +1,12 @@
-// Runs an inquiry without freezing the page.
+// Runs a search without freezing the page.
 import ./rules/advice { Advice, Report }
 import ./rules/color { Color }
+import ./rules/game { Game }
 import ./rules/hint_book { wins_within }
 import ./rules/inquiry { Finding, Inquiry, Limits }
 import ./rules/route { is_far_from_a_win }
 import ./rules/street { Street }
+import ./rules/sweep { Brink, Sweep }
 
 // README.md's figures. They're apart from the limits that the code uses, so that cutting those
 // breaks a claim.
@@ -64,4 +66,15 @@ pub fn find_advice(street: Street) -> Advice {
   }
 
   advice.advise(reports)
+}
+
+// Hint's second search, for a game in which the first has left a street undecided.
+pub fn find_brink(game: Game) -> Brink {
+  claim result.is_true_of(game, 250_000)
+
+  var search = Sweep(game, 250_000)
+  loop {
+    if search.work() is some(brink) { return brink }
+    await sleep(1ms)
+  }
 }

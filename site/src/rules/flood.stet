@@ -12,7 +12,9 @@ pub type Flood {
   pub readonly tried: Int,
 }
   claim @seen.has(@start) and 0 <= @tried <= @seen.size
-  claim every street in @seen { follows_from(@start, street) and street.matching_color() is none }
+  claim every street in @seen {
+    follows_from(@start, street) and street.matching_color() is none
+  }
   claim every index in 0..@tried {
     street = @seen.key_at(index)
     every lane in 0..street.lanes.size { @seen.has(street.advanced(lane)) }

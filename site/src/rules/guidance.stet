@@ -15,8 +15,9 @@ pub type Guidance =
   | unwinnable
   // No route was found from any of the game's streets, but the search gave up on its start.
   | undecided(is_dead_end: Bool)
-  // There's nothing to tell until this street has been searched.
-  | looking(street: Street, is_earlier: Bool)
+  // There's nothing to tell until this street has been searched, or the game swept. The look
+  // back begins once a search has found no route from the street in play.
+  | looking(street: Street, is_looking_back: Bool)
 
 // Everything that a hint tells the player.
 pub spec fn Guidance.is_true_of(self, game: Game) -> Bool {
@@ -75,7 +76,7 @@ pub fn guide(book: HintBook, game: Game) -> Guidance {
   // settle.
   claim if result is :undo(_, false) | :undecided(false) { is_vast(game.street) }
 
-  // Only the game's own streets are searched, and none twice, so the looking comes to an end.
+  // Only the game's own streets are searched, and none that has an answer.
   claim if result is :looking(street, _) {
     book.get(street) is none and (any done in 0..=played { street == game.street_after(done) })
   }
@@ -111,7 +112,7 @@ pub fn guide(book: HintBook, game: Game) -> Guidance {
     if known[done] is some(:follow(_, _, _)) { return :undo(moves, is_dead_end) }
     if known[done] is none {
       next = if done + 1 == first_dead { leap_back(known, done) } else { done }
-      return :looking(streets[next], moves > 0)
+      return :looking(streets[next], moves > 0 or book.needs_sweep(game.street))
     }
   }
 

@@ -3,6 +3,7 @@ import ./advice { Report }
 import ./inquiry { Inquiry }
 import ./model
 import ./samples { sample_street, street_of }
+import ./sweep { Sweep }
 
 fn game_of(code: Str, moves: [Int]) -> Game {
   Game.replayed(street_of(code), moves, 0) else panic("{code} doesn't allow those moves")
@@ -15,15 +16,33 @@ fn report_on(street: Street, color: Color) -> Report {
   }
 }
 
-// Searches each street that the guide asks for, as the page does, and returns how many there were.
+fn sweep_back(edit book: HintBook, game: Game) {
+  var going = Sweep(game, 250_000)
+  loop {
+    if going.work() is some(brink) { return book.learn_brink(game, brink) }
+  }
+}
+
+// Makes each search that the guide asks for, as the page does, and returns how many there were.
 fn search(edit book: HintBook, game: Game) -> Int {
   var searches = 0
   while guide(book, game) is :looking(street, _) {
-    book.remember(street, advice.advise(Color.all.map(color => report_on(street, color))))
+    if book.needs_sweep(street) {
+      sweep_back(edit book, game)
+    } else {
+      book.remember(street, advice.advise(Color.all.map(color => report_on(street, color))))
+    }
+
     searches += 1
   }
 
   searches
+}
+
+// Pretends that both searches have given up on a street.
+fn give_up(edit book: HintBook, street: Street) {
+  book.remember(street, :undecided)
+  book.learn_par(street, :undecided(1))
 }
 
 test "the way back agrees with the model, whatever was asked before" {
@@ -43,6 +62,32 @@ test "the way back agrees with the model, whatever was asked before" {
   }
 }
 
+test "wherever the first search gives up, one sweep gives the model's way back" {
+  set_time_limit(2m)
+  code = each("Eyyr_-E__b_", "Ebb__-W__y_-E___r", "E_yrr-E__r_", "Wyyb-W_r_-W___")
+  var dice = random.new(u32(each(0..6))), game = game_of(code, []), book = HintBook()
+  for _ in 0..dice.below(12) { _ = game.advance(dice.below(game.start.lanes.size)) }
+  if game.is_won() { _ = game.undo() }
+  for street in game.streets() { book.remember(street, :undecided) }
+  expect search(edit book, game) == 1
+  match model.fewest_undos(code, game.moves) {
+    none => expect guide(book, game) == :unwinnable
+    some(0) => expect guide(book, game) is :follow(_, _, true)
+    some(moves) => expect guide(book, game) == :undo(moves, true)
+  }
+}
+
+test "where a sweep gives up, no earlier street needs one, even once it's in play" {
+  var game = game_of("Eyyr_-E__b_", [0, 0, 0]), book = HintBook()
+  for street in game.streets()[1..] { book.remember(street, :undecided) }
+  book.learn_brink(game, :undecided(2))
+  expect search(edit book, game) == 1
+  for moves in reverse 1..=3 {
+    expect guide(book, game) == :undo(moves, moves == 3)
+    _ = game.undo()
+  }
+}
+
 test "a long dead end takes few searches, and a short one no more than it needs" {
   set_time_limit(2m)
   var dice = random.new(1), book = HintBook()
@@ -56,7 +101,7 @@ test "a long dead end takes few searches, and a short one no more than it needs"
 
 test "a street where the search gave up is passed over, but isn't called a dead end" {
   var game = game_of("Eyyr_-E__b_", [0, 0]), book = HintBook()
-  book.remember(game.streets()[1], :undecided)
+  give_up(edit book, game.streets()[1])
   _ = search(edit book, game)
   expect guide(book, game) == :undo(2, true)
   _ = game.undo()
@@ -66,14 +111,14 @@ test "a street where the search gave up is passed over, but isn't called a dead 
 test "the way back stops at an undecided street once an earlier route runs through it" {
   game = game_of("Eyyr_-E__b_", [1, 1])
   var book = HintBook()
-  book.remember(game.streets()[1], :undecided)
+  give_up(edit book, game.streets()[1])
   _ = search(edit book, game)
   expect guide(book, game) == :undo(1, true)
 }
 
 test "a street isn't called unwinnable if the search gave up on its start" {
   var game = game_of("Eyyr_-E__b_", [0]), book = HintBook()
-  book.remember(game.start, :undecided)
+  give_up(edit book, game.start)
   _ = search(edit book, game)
   expect guide(book, game) == :undecided(true)
   _ = game.undo()

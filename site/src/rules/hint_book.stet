@@ -5,13 +5,19 @@
 // the shortest, the street is still searched, since a far shorter one may have come within reach.
 import ./advice { Advice }
 import ./color { Color }
+import ./game { Game }
 import ./inquiry { Finding }
 import ./par { Par }
 import ./remainders
-import ./route { end_of, has_no_win_under, is_far_from_a_win, is_lost, solves }
+import ./route { end_of, has_no_win_under, is_far_from_a_win, is_lost, is_vast, solves }
 import ./street { Street }
+import ./sweep { Brink }
 
-pub type HintBook { hints: Map<Street, Advice> = Map(), searched_in_vain: Set<Street> = Set() }
+pub type HintBook {
+  hints: Map<Street, Advice> = Map(),
+  searched_in_vain: Set<Street> = Set(),
+  vast: Set<Street> = Set(),
+}
   // A hint is true of the street that it's kept with.
   claim every street, hint in @hints { hint.is_true_of(street) }
   // Taking a hint leads to one with fewer moves. So hints never go in circles, and the player who
@@ -24,6 +30,8 @@ pub type HintBook { hints: Map<Street, Advice> = Map(), searched_in_vain: Set<St
   // These are the streets from which a search has already failed to settle the shortest route.
   claim every street in @searched_in_vain { is_far_from_a_win(street) }
   claim every street, hint in @hints { hint is not :undecided or @searched_in_vain.has(street) }
+  // And these lead to too many arrangements for a sweep to settle them.
+  claim every street in @vast { is_vast(street) }
 
 pub spec fn wins_within(hint: Advice?, moves: Int) -> Bool {
   hint is some(:follow(_, route, _)) and route.size <= moves
@@ -38,7 +46,7 @@ spec fn keeps_promises(before: Map<Street, Advice>, after: Map<Street, Advice>) 
 
 pub fn HintBook.new() -> HintBook { HintBook {} }
 
-// It's none if the street still has to be searched.
+// It's none if the street still has to be searched, or swept.
 pub fn HintBook.get(self, street: Street) -> Advice? {
   claim if result is some(hint) { hint.is_true_of(street) and hint == @hints.get(street) }
 
@@ -48,9 +56,16 @@ pub fn HintBook.get(self, street: Street) -> Advice? {
   }
 
   claim if result is some(:follow(_, _, false) | :undecided) { is_far_from_a_win(street) }
+  claim if result is some(:undecided) { is_vast(street) }
 
   hint = try @hints.get(street)
+  if @needs_sweep(street) { return none }
   if hint.is_final() or @searched_in_vain.has(street) { hint } else { none }
+}
+
+// Whether the search gave up on the street without a route, though a sweep might settle it.
+pub fn HintBook.needs_sweep(self, street: Street) -> Bool {
+  @hints.get(street) is some(:undecided) and not @vast.has(street)
 }
 
 // Whether a route from the street is known, even if a hint would still look for a shorter one.
@@ -67,7 +82,7 @@ pub fn HintBook.remember(edit self, start: Street, answer: Advice) {
   proved require answer.is_final() or is_far_from_a_win(start)
   claim match answer {
     :follow(_, route, _) => wins_within(@get(start), route.size)
-    else => @get(start) == (old @hints.get(start) else answer)
+    else => @needs_sweep(start) or @get(start) == (old @hints.get(start) else answer)
   }
 
   claim keeps_promises(old @hints, @hints)
@@ -90,9 +105,9 @@ pub fn HintBook.learn(edit self, start: Street, color: Color, finding: Finding) 
 }
 
 // Takes the route behind a par, which needs no search of its own to be called the shortest. Or
-// takes the news that there's no route, which a hint's smaller search might leave undecided.
+// takes the news that there's no route, or that it's undecided, either of which saves a sweep.
 pub fn HintBook.learn_par(edit self, start: Street, par: Par) {
-  proved require par.is_true_of(start)
+  proved require par.is_true_of(start) and par.looked_far_enough(start)
   claim if par.moves() is some(moves) {
     @get(start) is some(:follow(_, route, true)) and route.size == moves
   }
@@ -102,6 +117,26 @@ pub fn HintBook.learn_par(edit self, start: Street, par: Par) {
 
   if par is :known(color, route) { @remember_route(start, color, route, true) }
   if par is :ran_out(_) { @hints[start] = :ran_out }
+  if par is :undecided(_) { @vast.add(start) }
+}
+
+// Takes what a sweep of this game found.
+pub fn HintBook.learn_brink(edit self, game: Game, brink: Brink) {
+  proved require brink.is_true_of(game, 250_000)
+  claim keeps_promises(old @hints, @hints)
+
+  streets = game.streets()
+  if streets.get(brink.first_dead()) is some(dead)
+      and Color.all.any(color => not remainders.rule_out(dead, color)) {
+    @hints[dead] = :ran_out
+  }
+
+  match brink {
+    :winnable(done, color, route) => @remember_route(streets[done], color, route, true)
+    // At least as much follows from each earlier street, so those need no sweep of their own.
+    :undecided(done) => for street in streets[..done + 1] { @vast.add(street) }
+    :all_lost => {}
+  }
 }
 
 // A route is replaced only by a shorter one or the shortest, so that no earlier promise is broken.

@@ -15,7 +15,7 @@ test "each street along a route falls back on the rest of it, once its own searc
 
   expect book.get(streets[0]) == :follow(:blue, [0, 0], false)
   expect book.get(streets[1]) == :follow(:blue, [0], false)
-  expect book.get(streets[2]) == :undecided
+  expect streets.map(street => book.needs_sweep(street)) == [false, false, true]
 }
 
 test "a shorter route replaces a longer one" {
@@ -35,6 +35,7 @@ test "a later route that crosses an earlier one doesn't make it longer" {
 test "a route replaces an undecided hint, and not the other way round" {
   var book = HintBook()
   book.remember(start, :undecided)
+  book.learn_par(start, :undecided(1))
   expect book.get(start) == :undecided
   book.remember(start, :follow(:blue, [1], false))
   book.remember(start, :undecided)
