@@ -1,6 +1,9 @@
 // Gathers every arrangement that follows from a street, nearest first, unless one of them wins. It
 // keeps no routes, and so can go back a move without trying anything twice.
-import ./route { AnyRoute, end_of, follows_from, is_lost, leads_to_at_least, routes_join }
+import ./route {
+  AnyRoute, a_move_follows, end_of, follows_from, is_lost, leads_to_at_least,
+  what_follows_later_follows,
+}
 import ./street { Street }
 
 pub type Step = found_a_win | exhausted | unfinished
@@ -30,6 +33,7 @@ pub fn Flood.new(start: Street) -> Flood {
 pub fn Flood.seen_count(self) -> Int {
   claim leads_to_at_least(@start, result) and result >= @tried
 
+  prove @seen.keys().all_distinct(it => it)
   @seen.size
 }
 
@@ -39,9 +43,23 @@ pub fn Flood.step(edit self) -> Step {
   claim @tried == old @tried + Int(result is :unfinished)
   claim if result is :exhausted { is_lost(@start) }
 
-  if @tried == @seen.size { return :exhausted }
+  if @tried == @seen.size {
+    prove every route: List<Int> { @seen.has(end_of(@start, route)) } by { has_seen(self, route) }
+    prove every route: AnyRoute { @seen.has(end_of(@start, route.lanes)) } by {
+      has_seen(self, route.lanes)
+    }
+
+    return :exhausted
+  }
+
   street = copy @seen.key_at(@tried)
   for lane in 0..street.lanes.size {
+    // What has been seen keeps its place, and each move that has been tried leads to some of it.
+    invariant @seen.size >= old @seen.size and (every kept in old @seen { @seen.has(kept) })
+    invariant every index in 0..=@tried { @seen.key_at(index) == (old @seen).key_at(index) }
+    invariant every earlier in 0..lane { @seen.has(street.advanced(earlier)) }
+
+    proof a_move_follows(@start, street, lane)
     next = street.advanced(lane)
     if @seen.has(next) { continue }
     if next.matching_color() is not none { return :found_a_win }
@@ -57,6 +75,15 @@ pub fn Flood.go_back(edit self, earlier: Street, lane: Int) {
   require earlier.has_lane(lane), earlier.advanced(lane) == @start, earlier.matching_color() is none
   claim @start == earlier and @tried == old @tried
 
+  proof what_follows_later_follows(earlier, [lane])
   @start = earlier
   @seen.add(earlier)
+}
+
+// Once every move has been tried, no route leads out of what has been seen.
+proof fn has_seen(flood: Flood, route: [Int]) {
+  require flood.tried == flood.seen.size
+  claim flood.seen.has(end_of(flood.start, route))
+
+  if route.size > 0 { has_seen(flood, route[..route.size - 1]) }
 }

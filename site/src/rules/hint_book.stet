@@ -9,7 +9,10 @@ import ./game { Game }
 import ./inquiry { Finding }
 import ./par { Par }
 import ./remainders
-import ./route { end_of, has_no_win_under, is_far_from_a_win, is_lost, is_vast, solves }
+import ./route {
+  end_of, has_no_win_under, is_far_from_a_win, is_lost, is_vast, near_arrangements_follow,
+  routes_join, solves, what_follows_later_follows,
+}
 import ./street { Street }
 import ./sweep { Brink }
 
@@ -117,7 +120,10 @@ pub fn HintBook.learn_par(edit self, start: Street, par: Par) {
 
   if par is :known(color, route) { @remember_route(start, color, route, true) }
   if par is :ran_out(_) { @hints[start] = :ran_out }
-  if par is :undecided(_) { @vast.add(start) }
+  if par is :undecided(fewest) {
+    proof near_arrangements_follow(start, 250_000, fewest)
+    @vast.add(start)
+  }
 }
 
 // Takes what a sweep of this game found.
@@ -134,7 +140,10 @@ pub fn HintBook.learn_brink(edit self, game: Game, brink: Brink) {
   match brink {
     :winnable(done, color, route) => @remember_route(streets[done], color, route, true)
     // At least as much follows from each earlier street, so those need no sweep of their own.
-    :undecided(done) => for street in streets[..done + 1] { @vast.add(street) }
+    :undecided(done) => for earlier in 0..=done {
+      proof an_earlier_street_is_as_vast(game, earlier, done)
+      @vast.add(streets[earlier])
+    }
     :all_lost => {}
   }
 }
@@ -189,4 +198,13 @@ proof fn a_move_gains_one_at_most(start: Street, lane: Int, moves: Int) {
   } by {
     first_move_leaves_the_rest(start, [lane] + rest)
   }
+}
+
+proof fn an_earlier_street_is_as_vast(game: Game, earlier: Int, done: Int) {
+  require 0 <= earlier <= done <= game.moves.size, is_vast(game.street_after(done))
+  claim is_vast(game.street_after(earlier))
+
+  (before, after) = (game.moves[..earlier], game.moves[earlier..done])
+  routes_join(game.start, before, after)
+  what_follows_later_follows(game.street_after(earlier), after)
 }

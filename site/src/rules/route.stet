@@ -108,10 +108,54 @@ pub spec fn follows_from(start: Street, street: Street) -> Bool {
 
 // Whether so many different arrangements follow from a street, at any distance.
 pub spec fn leads_to_at_least(start: Street, count: Int) -> Bool {
-  any seen: Set<Street> {
-    seen.size >= count and (every street in seen { follows_from(start, street) })
+  any seen: List<Street> {
+    seen.size >= count
+      and seen.all_distinct(it => it)
+      and (every street in seen { follows_from(start, street) })
   }
 }
 
 // Whether README.md's 250,000 arrangements follow, so that a hint may leave the street undecided.
 pub spec fn is_vast(start: Street) -> Bool { leads_to_at_least(start, 250_000) }
+
+// All that follows from the end of a route follows from its start.
+pub proof fn what_follows_later_follows(start: Street, route: [Int]) {
+  spec later = end_of(start, route)
+  claim every street: Street {
+    not follows_from(later, street) or follows_from(start, street)
+  }
+
+  prove every rest: AnyRoute { follows_from(start, end_of(later, rest.lanes)) } by {
+    routes_join(start, route, rest.lanes)
+    prove end_of(start, AnyRoute { lanes: route + rest.lanes }.lanes) == end_of(later, rest.lanes)
+  }
+}
+
+pub proof fn a_move_follows(start: Street, street: Street, lane: Int) {
+  require follows_from(start, street), street.has_lane(lane)
+  claim follows_from(start, street.advanced(lane))
+
+  prove every route: AnyRoute {
+    if end_of(start, route.lanes) == street { follows_from(start, street.advanced(lane)) }
+  } by {
+    prove end_of(start, AnyRoute { lanes: route.lanes + [lane] }.lanes) == street.advanced(lane)
+  }
+}
+
+pub proof fn near_arrangements_follow(start: Street, count: Int, limit: Int) {
+  require has_arrangements_within(start, count, limit)
+  claim leads_to_at_least(start, count)
+
+  prove every route: List<Int> { follows_from(start, end_of(start, route)) } by {
+    prove end_of(start, AnyRoute { lanes: route }.lanes) == end_of(start, route)
+  }
+
+  prove every seen: Map<Street, Int> {
+    if every street, moves in seen { leads_to(start, street, moves) } {
+      leads_to_at_least(start, seen.size)
+    }
+  } by {
+    prove seen.keys().all_distinct(it => it)
+    prove every street in seen.keys() { follows_from(start, street) }
+  }
+}

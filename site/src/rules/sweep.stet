@@ -4,14 +4,14 @@ import ./color { Color }
 import ./flood { Flood }
 import ./game { Game }
 import ./par { ParSearch }
-import ./route { has_no_win_under, is_lost, leads_to_at_least, solves }
+import ./route { has_no_win_under, is_lost, leads_to_at_least, near_arrangements_follow, solves }
 import ./street { Street }
 
 // The game's last street that isn't shown to be lost, which it stood at after `done` moves.
 pub type Brink =
-  | winnable(done: Int, color: Color, route: List<Int>)
+  | winnable(done: Size, color: Color, route: List<Int>)
   // Too many arrangements follow from it.
-  | undecided(done: Int)
+  | undecided(done: Size)
   | all_lost
 
 // How many moves led to the first street that's shown to be lost. That may be one more than were
@@ -25,10 +25,9 @@ pub fn Brink.first_dead(self) -> Int {
 
 pub spec fn Brink.is_true_of(self, game: Game, limit: Int) -> Bool {
   is_lost_after(game, @first_dead()) and match self {
-    :winnable(done, color, route) => done >= 0
-      and solves(game.street_after(done), route, color)
+    :winnable(done, color, route) => solves(game.street_after(done), route, color)
       and has_no_win_under(game.street_after(done), route.size)
-    :undecided(done) => done >= 0 and leads_to_at_least(game.street_after(done), limit)
+    :undecided(done) => leads_to_at_least(game.street_after(done), limit)
     :all_lost => true
   }
 }
@@ -125,7 +124,10 @@ fn flood_on(
 fn route_on(edit search: ParSearch, done: Int) -> Stage? {
   match try search.work() {
     :known(color, route) => :finished(:winnable(done, color, route))
-    :undecided(_) => :finished(:undecided(done))
+    :undecided(fewest) => {
+      proof near_arrangements_follow(search.street, search.limit, fewest)
+      :finished(:undecided(done))
+    }
     else => panic("the flood's win has gone")
   }
 }
