@@ -10,7 +10,10 @@ fn expect_hint_in_sight(tab: BrowserTab, width: Int, height: Int) {
     and words.y >= 0.0
     and words.x + words.width <= F64(width)
     and words.y + words.height <= F64(height)
-  covered = tab.bounding_boxes(css("button, a")).count(control => control.overlaps(words))
+
+  // The notes count as a whole, since their buttons still have boxes when scrolled out of sight.
+  covered = tab.bounding_boxes(css(".page > header, .lane, .toolbar, aside"))
+    .count(it => it.overlaps(words))
   expect (width, height, is_on_screen, covered) == (width, height, true, 0)
 }
 
@@ -70,11 +73,11 @@ test "an answer that's longer than the wait for it comes into sight, and moves n
   tab.resize(width, height)
   scroll_just_to_hint(tab, height)
   tab.tap("Hint")
-  before = tab.bounding_boxes(css(".screen > :not(aside) button"))
+  before = tab.bounding_boxes(css(".lane, .toolbar .row"))
   expect tab.is_visible("Looking for a way…")
   expect becomes_true(30s, () => tab.has_text(css(".hint"), "80 moves"))
   expect_hint_in_sight(tab, width, height)
-  expect tab.bounding_boxes(css(".screen > :not(aside) button")) == before
+  expect tab.bounding_boxes(css(".lane, .toolbar .row")) == before
 }
 
 test "Undo stays in one place while its figure counts down" {

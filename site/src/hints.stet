@@ -33,8 +33,15 @@ pub live has_route = knows_a_win(@known, playing.game)
 
 pub fn ask() {
   playing.stop_watching()
-  if not playing.game.is_won() { @asked_about = playing.game.street }
+  if playing.game.is_won() { return }
+  follow_game()
+
+  // The page scrolls now or never, so that no button moves from under a finger later.
+  Window.scroll_into_view("hint-room")
 }
+
+// Makes the hint about where the game stands now.
+pub fn follow_game() { @asked_about = playing.game.street }
 
 // The way back depends on the moves, so it goes even if the umbrellas stand as they did.
 pub fn forget_way_back() {

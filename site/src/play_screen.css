@@ -34,7 +34,9 @@
   color: var(--sign-text);
 }
 
+/* In a large window, a hint lies on the sidewalk below the lanes. */
 .hint-place {
+  position: relative;
   z-index: 1;
   grid-area: avenue;
   place-self: end center;
@@ -80,14 +82,69 @@
   line-height: 1;
 }
 
-@media (max-width: 860px) {
+/* The score gives way to the buttons, so that Undo stays put however many digits it has. */
+@media (width > 560px) {
+  .toolbar {
+    flex-wrap: nowrap;
+  }
+
+  .toolbar .row {
+    flex: none;
+    align-self: end;
+  }
+
+  .score {
+    flex-wrap: wrap;
+    row-gap: 4px;
+  }
+}
+
+/* In a short one, the sidewalk is too narrow, so a hint goes above the notes. */
+@media (width > 860px) and (height < 760px) {
+  .screen {
+    grid-template:
+      "avenue message" auto
+      "avenue notes" minmax(0, 1fr)
+      "toolbar notes" auto
+      / minmax(0, 1fr) 340px;
+    row-gap: 0;
+  }
+
+  .toolbar {
+    margin-top: 14px;
+  }
+
   .hint-place {
     grid-area: message;
     place-self: stretch;
   }
 
   .hint {
+    margin: 0 0 14px;
+  }
+}
+
+@media (max-width: 860px) {
+  .toolbar .row {
+    align-self: start;
+  }
+
+  .hint-place {
+    --hint-lines: 2;
+    grid-area: message;
+    place-self: stretch;
+  }
+
+  .hint {
     margin: 12px 0 0;
+  }
+
+  /* Asking scrolls this into view. It's as tall as the longest hint, and brings the buttons too. */
+  #hint-room {
+    position: absolute;
+    width: 100%;
+    height: calc(var(--hint-lines) * 1lh + 40px);
+    scroll-margin-top: 60px;
   }
 }
 
@@ -99,5 +156,15 @@
 
   .toolbar button {
     flex: 1;
+  }
+
+  .hint-place {
+    --hint-lines: 3;
+  }
+}
+
+@media (max-width: 400px) {
+  .hint-place {
+    --hint-lines: 4;
   }
 }

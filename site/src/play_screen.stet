@@ -86,6 +86,7 @@ view LaneButton(index: Int, lane: Lane, edit aimed_lane: Int?) {
 
 view Hint() {
   <div class="hint-place" role="status">
+    <div id="hint-room"></div>
     if hints.hint is some(advice) {
       <p class="hint">{wording.hint(advice)}</p>
     } else if playing.is_watching {

@@ -115,7 +115,7 @@ pub fn undo() {
   play_out.stop()
   keeps_hint = hints.looks_back
   lane = @game.undo() else return
-  if keeps_hint { hints.ask() }
+  if keeps_hint { hints.follow_game() }
   @stride = Stride { before: @game.street, lane, started: Clock.monotonic(), is_undo: true }
 }
 
