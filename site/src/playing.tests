@@ -1,6 +1,8 @@
 import random
 import test_tabs { BrowserTab, css, role, wait }
-import ./helpers { card, open_page, par_words, play, score, street_in_play, streets_won, verdicts }
+import ./helpers {
+  card, heading, open_page, par_words, play, score, street_in_play, streets_won, verdicts,
+}
 import ./rules/model
 
 with test_tabs
@@ -23,6 +25,20 @@ test "a game goes on after a reload, with its Undo, until another street is open
   }
 
   expect score(tab)[0] == "Moves 0"
+}
+
+test "at the bare address, a reload keeps a second try, and a new tab moves on" {
+  set_time_limit(2m)
+  tab = open_page("/")
+  play(tab, [2])
+  wait(1.5s)
+  tab.click("Play again")
+  play(tab, [3])
+  tab.reload()
+  expect heading(tab) == "First Drops" and score(tab) == ["Moves 1", "Par 1", "Best 1"]
+  tab.click("Undo")
+  expect score(tab)[0] == "Moves 0" and street_in_play(tab) == "Er_y_r_-W_y_r_y-E_b__b_"
+  expect heading(open_page("/")) == "Mind the Gap"
 }
 
 // Two of these are the same street, as a puzzle and as a link, and two are won in a move or two.
