@@ -1,7 +1,8 @@
 import random
 import test_tabs { BrowserTab, css, role, wait }
 import ./helpers {
-  card, heading, open_page, par_words, play, score, street_in_play, streets_won, verdicts,
+  ask_for_hint, card, heading, open_page, par_words, play, score, street_in_play, streets_won,
+  verdicts,
 }
 import ./rules/model
 
@@ -96,6 +97,49 @@ test "each tab's street is the one that its moves lead to, whenever it's reloade
     expect player.tab.address() == player.address
     expect score(player.tab)[0] == "Moves {player.streets.size - 1}"
     expect street_in_play(player.tab) == player.streets.last()
+  }
+}
+
+fn game_in(tab: BrowserTab) -> (Text, Text, Text, Text) {
+  (tab.address(), heading(tab), score(tab)[0], street_in_play(tab))
+}
+
+test "whatever the address, and whatever has been solved, a reload changes no street or game" {
+  set_time_limit(10m)
+  address = each("/", "/?from=a-friend", "/?street=broken", "/?puzzle=13")
+  tab = open_page(address)
+  var dice = random.new(u32(address.size))
+  for _ in 0..8 {
+    match dice.below(4) {
+      0 => tab.press("{1 + dice.below(2)}")
+      1 => win_by_hints(tab)
+      2 => {
+        other = open_page("/")
+        win_by_hints(other)
+        other.close()
+      }
+      else => tab.press("r")
+    }
+
+    before = game_in(tab)
+    if dice.below(3) == 0 {
+      tab.click("Lay out a street")
+      tab.reload()
+      tab.back()
+    } else {
+      tab.reload()
+    }
+
+    expect game_in(tab) == before
+  }
+}
+
+// Wins the game from its start.
+fn win_by_hints(tab: BrowserTab) {
+  tab.press("r")
+  while not tab.is_disabled("Hint") {
+    _ = ask_for_hint(tab)
+    tab.press(tab.texts(css(".hinted"))[0])
   }
 }
 
