@@ -12,8 +12,9 @@ import ./rules/street { Street }
 
 const watched_move_time = 1.3s
 
-// This is chosen once, so that the page doesn't move on by itself when the puzzle is solved.
-var first_puzzle = progress.first_unsolved()
+// This is chosen once, and outlasts a reload, so that the page doesn't move on by itself when the
+// puzzle is solved.
+var first_puzzle = kept_game.first_puzzle_before_reload() else progress.first_unsolved()
 
 pub var level = first_level()
 pub var game = first_game(@level)
@@ -43,10 +44,10 @@ fn first_game(opened: Level) -> Game {
 }
 
 task keep_game {
-  restart on @level, @game
+  restart on @level, @game, router.url
 
   loop {
-    kept_game.save(@level, @game)
+    kept_game.save(@level, @game, @first_puzzle)
 
     // Back can wake this page as it was, after a later one in the tab has saved its own game.
     await Window.wait_for(["pageshow"])

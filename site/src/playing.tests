@@ -203,6 +203,15 @@ test "a game that an earlier page kept goes on, and counts if Watch can't have p
   expect card(tab).contains("doesn't count") == (puzzle == "null")
 }
 
+test "a second try that an earlier page kept goes on at the bare address" {
+  tab = open_page("/")
+  play(tab, [2])
+  kept = `{"puzzle":0,"start":"Er_y_r_-W_y_r_y-E_b__b_","moves":[2],"watched":0}`
+  tab.store(:session, "game", kept, is_heard: false)
+  tab.reload()
+  expect heading(tab) == "First Drops" and score(tab) == ["Moves 1", "Par 1", "Best 1"]
+}
+
 test "a kept game that's damaged gives way to the start, which plays as usual" {
   set_time_limit(2m)
   intact = `{"puzzle":1,"start":"Eyyr_-E__b_","moves":[1]}`

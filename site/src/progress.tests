@@ -41,6 +41,11 @@ test "the page opens at the first unsolved puzzle, but stays put when that's sol
   play(tab, [1])
   expect heading(tab) == "First Drops"
   tab.reload()
+  expect heading(tab) == "First Drops" and tab.is_visible("All blue in 1 move")
+  expect heading(open_page("/")) == "Mind the Gap"
+
+  // Coming from another address isn't a reload.
+  for address in ["/?puzzle=8", "/"] { tab.visit(address) }
   expect heading(tab) == "Mind the Gap"
 }
 
