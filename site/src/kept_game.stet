@@ -19,6 +19,7 @@ data Kept {
   address: Text? = none,
   first_puzzle: Int? = none,
 }
+
 Kept is Json { is_saved = true }
 
 pub fn save(played: Level, attempt: Game, first_puzzle: PuzzleIndex) {

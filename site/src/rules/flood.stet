@@ -45,9 +45,7 @@ pub fn Flood.step(edit self) -> Step {
 
   if @tried == @seen.size {
     prove every route: List<Int> { @seen.has(end_of(@start, route)) } by { has_seen(self, route) }
-    prove every route: AnyRoute { @seen.has(end_of(@start, route.lanes)) } by {
-      has_seen(self, route.lanes)
-    }
+    prove every route: AnyRoute { @seen.has(end_of(@start, route.lanes)) }
 
     return :exhausted
   }

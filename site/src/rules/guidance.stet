@@ -102,7 +102,6 @@ pub fn guide(book: HintBook, game: Game) -> Guidance {
     prove every color: Color {
       remainders.rule_out(game.street, color) == remainders.rule_out(streets[first_dead], color)
     } by {
-      remainders.a_route_keeps_the_ruling(game.start, game.moves, color)
       remainders.a_route_keeps_the_ruling(game.start, game.moves[..first_dead], color)
     }
   }

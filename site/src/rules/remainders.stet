@@ -48,7 +48,5 @@ pub proof fn a_ruled_out_color_has_no_route(start: Street, color: Color) {
   }
 
   // The same goes for a route that's too long for a List.
-  prove every route: AnyRoute { not end_of(start, route.lanes).is_all(color) } by {
-    a_route_keeps_the_ruling(start, route.lanes, color)
-  }
+  prove every route: AnyRoute { not end_of(start, route.lanes).is_all(color) }
 }

@@ -127,7 +127,6 @@ pub proof fn what_follows_later_follows(start: Street, route: [Int]) {
 
   prove every rest: AnyRoute { follows_from(start, end_of(later, rest.lanes)) } by {
     routes_join(start, route, rest.lanes)
-    prove end_of(start, AnyRoute { lanes: route + rest.lanes }.lanes) == end_of(later, rest.lanes)
   }
 }
 
@@ -146,16 +145,11 @@ pub proof fn near_arrangements_follow(start: Street, count: Int, limit: Int) {
   require has_arrangements_within(start, count, limit)
   claim leads_to_at_least(start, count)
 
-  prove every route: List<Int> { follows_from(start, end_of(start, route)) } by {
-    prove end_of(start, AnyRoute { lanes: route }.lanes) == end_of(start, route)
-  }
-
   prove every seen: Map<Street, Int> {
     if every street, moves in seen { leads_to(start, street, moves) } {
       leads_to_at_least(start, seen.size)
     }
   } by {
     prove seen.keys().all_distinct(it => it)
-    prove every street in seen.keys() { follows_from(start, street) }
   }
 }
