@@ -120,6 +120,12 @@ test "a large street that can't be won is called so, though par is still being w
   expect par_words(tab).ends_with("(62,147 in all).") and hint(tab) == unwinnable
 }
 
+test "a dead end of 247,439 arrangements, just within the limit, is settled" {
+  set_time_limit(10m)
+  tab = open_page("/?street=Wyr___b-Er_yr__-Wr___br")
+  expect ask_for_hint(tab) == unwinnable and is_working_out_par(tab)
+}
+
 test "a route that the first search misses is given, in place of advice to undo" {
   set_time_limit(5m)
   tab = open_page("/?puzzle=11")
