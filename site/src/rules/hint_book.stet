@@ -85,7 +85,14 @@ pub fn HintBook.remember(edit self, start: Street, answer: Advice) {
   proved require answer.is_final() or is_far_from_a_win(start)
   claim match answer {
     :follow(_, route, _) => wins_within(@get(start), route.size)
-    else => @needs_sweep(start) or @get(start) == (old @hints.get(start) else answer)
+    else => {
+      kept = old @hints.get(start) else answer
+      if kept is :undecided and not @vast.has(start) {
+        @needs_sweep(start)
+      } else {
+        @get(start) == kept
+      }
+    }
   }
 
   claim keeps_promises(old @hints, @hints)
