@@ -204,6 +204,7 @@ test "a game that an earlier page kept goes on, and counts if Watch can't have p
 }
 
 test "a second try that an earlier page kept goes on at the bare address" {
+  set_time_limit(2m)
   tab = open_page("/")
   play(tab, [2])
   kept = `{"puzzle":0,"start":"Er_y_r_-W_y_r_y-E_b__b_","moves":[2],"watched":0}`

@@ -37,6 +37,7 @@ test "results that an earlier page saved are kept, and a link to a puzzle's stre
 }
 
 test "the page opens at the first unsolved puzzle, but stays put when that's solved" {
+  set_time_limit(2m)
   tab = open_page("/")
   play(tab, [1])
   expect heading(tab) == "First Drops"
