@@ -2,19 +2,14 @@
 import random
 import test_tabs { BrowserTab, becomes_true, css, wait }
 import ./helpers {
-  ask_for_hint, card, is_working_out_par, open_page, par_words, play, score, street_in_play,
-  streets_won,
+  ask_for_hint, card, hint, is_working_out_par, lit, open_page, par_words, play, score,
+  street_in_play, streets_won, win_by_hints,
 }
 import ./rules/model
 
 with test_tabs
 
 const unwinnable = "Dead end. This street can't be won, even from its start."
-
-fn hint(tab: BrowserTab) -> Text { tab.texts(css(".hint")).join("") }
-
-// The lanes and buttons that are lit. A lane is given by its number.
-fn lit(tab: BrowserTab) -> List<Text> { tab.texts(css(".hinted")) }
 
 fn shows_no_hint(tab: BrowserTab) -> Bool { hint(tab) == "" and lit(tab).is_empty() }
 
@@ -197,12 +192,9 @@ test "after any moves, asking changes nothing, and taking the advice wins" {
       tab.press("z")
     }
 
-    loop {
-      tab.press(lit(tab)[0])
-      if tab.is_disabled("Hint") { break }
-      _ = ask_for_hint(tab)
-    }
-
+    // The ordinary hint shows by now, without being asked for again.
+    (words, lanes) = (hint(tab), lit(tab))
+    expect win_by_hints(tab)[0] == words and words.starts_with("Advance lane {lanes[0]}. ")
     expect card(tab).starts_with("All ") and state_of(tab).3 is not none
   }
 

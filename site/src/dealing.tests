@@ -1,6 +1,6 @@
 import test_tabs { css, wait }
 import ./helpers {
-  ask_for_hint, card, dealt_par, heading, open_page, par_words, play, score, street_in_play,
+  card, dealt_par, heading, open_page, par_words, play, score, street_in_play, win_by_hints,
 }
 import ./rules/model
 import ./rules/notation
@@ -28,10 +28,7 @@ test "each deal is fair, hints win it at par, and its link is the same in anothe
     expect par_words(other) == "This one is a {grade}, with a par of {par} moves."
     expect street_in_play(other) == code
 
-    for _ in 0..par {
-      tab.press(ask_for_hint(tab).replace("Advance lane ", "").cut('.').0)
-    }
-
+    expect win_by_hints(tab).size == par
     expect card(tab).ends_with(" in {par} moves That's the fewest possible.")
   }
 

@@ -64,10 +64,36 @@ pub fn streets_won(tab: BrowserTab) -> List<Text> {
   listed
 }
 
+pub fn hint(tab: BrowserTab) -> Text { tab.texts(css(".hint")).join("") }
+
+// The lanes and buttons that are lit. A lane is given by its number.
+pub fn lit(tab: BrowserTab) -> List<Text> { tab.texts(css(".hinted")) }
+
 pub fn ask_for_hint(tab: BrowserTab) -> Text {
   tab.click("Hint")
   expect becomes_true(30s, () => not tab.is_visible("Looking for a way…"))
-  tab.texts(css(".hint")).join("")
+  hint(tab)
+}
+
+// The moves that a hint promises.
+pub fn moves_in(words: Str) -> Int {
+  words.words().list().filter_map(word => word.to_int()).last() else panic("{words} has no route")
+}
+
+// Takes hints until the game is won, and returns their words. Each has to light the lane that it
+// names, and promise fewer moves than the one before.
+pub fn win_by_hints(tab: BrowserTab) -> List<Text> {
+  var taken = List<Text>()
+  while not tab.is_disabled("Hint") {
+    words = ask_for_hint(tab)
+    [lane] = lit(tab) else panic("{words} doesn't light one lane")
+    expect words.starts_with("Advance lane {lane}. ")
+    if taken.last() is some(earlier) { expect moves_in(words) < moves_in(earlier) }
+    tab.press(lane)
+    taken.push(words)
+  }
+
+  taken
 }
 
 pub fn verdicts(tab: BrowserTab) -> List<Text> {

@@ -1,8 +1,8 @@
 import random
 import test_tabs { BrowserTab, css, role, wait }
 import ./helpers {
-  ask_for_hint, card, heading, open_page, par_words, play, score, street_in_play, streets_won,
-  verdicts,
+  card, heading, open_page, par_words, play, score, street_in_play, streets_won, verdicts,
+  win_by_hints,
 }
 import ./rules/model
 
@@ -112,10 +112,13 @@ test "whatever the address, and whatever has been solved, a reload changes no st
   for _ in 0..8 {
     match dice.below(4) {
       0 => tab.press("{1 + dice.below(2)}")
-      1 => win_by_hints(tab)
+      1 => {
+        tab.press("r")
+        _ = win_by_hints(tab)
+      }
       2 => {
         other = open_page("/")
-        win_by_hints(other)
+        _ = win_by_hints(other)
         other.close()
       }
       else => tab.press("r")
@@ -131,15 +134,6 @@ test "whatever the address, and whatever has been solved, a reload changes no st
     }
 
     expect game_in(tab) == before
-  }
-}
-
-// Wins the game from its start.
-fn win_by_hints(tab: BrowserTab) {
-  tab.press("r")
-  while not tab.is_disabled("Hint") {
-    _ = ask_for_hint(tab)
-    tab.press(tab.texts(css(".hinted"))[0])
   }
 }
 

@@ -1,6 +1,6 @@
 // Reads what the page says of a street as a player would, and holds it against the plain model.
 import test_tabs { BrowserTab, css }
-import ./helpers { ask_for_hint, open_page, play, reasons, verdicts }
+import ./helpers { ask_for_hint, moves_in, open_page, play, reasons, verdicts, win_by_hints }
 import ./rules/model
 import ./rules/notation
 import ./rules/samples { sample_street }
@@ -11,26 +11,23 @@ const colors: List<Text> = ["red", "yellow", "blue"]
 
 // The lanes in a sentence such as "Advance 2, 1.", counted from 0 as the model counts them.
 fn lanes_in(sentence: Str) -> List<Int> {
-  numbers = sentence.cut('.').0.replace("Advance ", "").replace("lane ", "").replace(",", "")
+  numbers = sentence.cut('.').0.replace("Advance ", "").replace(",", "")
   numbers.words().list().map(number => (number.to_int() else panic("{number} isn't a lane")) - 1)
 }
-
-// The moves that a hint promises.
-fn moves_in(hint: Str) -> Int? { hint.words().list().filter_map(word => word.to_int()).last() }
 
 // This covers the whole screen, so it would notice the word in a place that no claim covers.
 fn times_said(tab: BrowserTab, word: Str) -> Int {
   tab.screen().lower_ascii().split_text(word).list().size - 1
 }
 
-// Takes every hint, and expects each to promise one move fewer than the last.
-fn take_hints(tab: BrowserTab, moves: Int) {
+// The hints have to count down from `moves`, and win in the color that the last one names.
+fn expect_hints_to_win_in(tab: BrowserTab, moves: Int) {
+  taken = win_by_hints(tab)
+  expect taken.size == moves
   var color = ""
-  for left in reverse 1..=moves {
-    hint = ask_for_hint(tab)
-    expect hint.ends_with(" in {left.with_noun("move")}.")
+  for done, hint in taken {
+    expect hint.ends_with(" in {(moves - done).with_noun("move")}.")
     color = colors.first_where(it => hint.contains(" all {it} ")) else panic("{hint} has no color")
-    play(tab, [lanes_in(hint)[0] + 1])
   }
 
   expect tab.is_visible("All {color} in {moves.with_noun("move")}")
@@ -50,7 +47,7 @@ test "the ledger, the hints and the workshop all agree with the model" {
     expect tab.texts(css(".verdict")).map(it => it == "Impossible") == ruled_out
     expect times_said(tab, "impossible") == ruled_out.count(it => it)
     if fewest.filter_map(it => it).min() is some(moves) {
-      if moves > 0 { take_hints(tab, moves) }
+      if moves > 0 { expect_hints_to_win_in(tab, moves) }
       kinds.add("won")
     } else if ruled_out.all(it => it) {
       expect ask_for_hint(tab) == "The remainders prove that every color is impossible here."
@@ -98,15 +95,7 @@ test "a route of 80 moves is spelled out, and can be followed" {
 test "hints that begin at 80 moves always count down, take a short cut, and win" {
   set_time_limit(5m)
   tab = open_page("/?street={long_way}")
-  var promises = List<Int>()
-  while not tab.is_visible(css(".victory")) {
-    hint = ask_for_hint(tab)
-    left = moves_in(hint) else panic("{hint} has no route")
-    expect left < (promises.last() else 81)
-    promises.push(left)
-    play(tab, [lanes_in(hint)[0] + 1])
-  }
-
+  promises = win_by_hints(tab).map(hint => moves_in(hint))
   expect promises[0] == 80 and promises.last() == 1 and promises.size < 20
   expect tab.is_visible("All blue in {promises.size} moves")
 }
@@ -120,9 +109,7 @@ test "anywhere along the workshop's route, a hint does at least as well as the r
   route = lanes_in(grounds)
   tab.click("Play this street")
   for done, lane in route {
-    if done % 12 == 6 {
-      expect moves_in(ask_for_hint(tab)) is some(left) and left <= route.size - done
-    }
+    if done % 12 == 6 { expect moves_in(ask_for_hint(tab)) <= route.size - done }
 
     play(tab, [lane + 1])
   }
