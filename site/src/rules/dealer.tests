@@ -1,7 +1,6 @@
-import ./game { Game }
 import ./model
 import ./notation
-import ./samples { street_of }
+import ./samples { played, street_of }
 
 fn deal(grade: Grade, seed: Int, records: Records = Records()) -> Deal {
   var dealer = Dealer(grade, u32(seed))
@@ -32,7 +31,7 @@ test "a street that has been won isn't dealt again, until it's forgotten" {
   first = deal(:drizzle, 1)
   :known(_, route) = first.par else panic("it has no par")
   var records = Records()
-  records.record(Game.replayed(first.street, route, 0) else panic("the route can't be played"))
+  records.record(played(first.street, route))
   expect deal(:drizzle, 1, records: records).street != first.street
   records.forget(first.street)
   expect deal(:drizzle, 1, records: records).street == first.street

@@ -1,36 +1,18 @@
 import random
 import ./advice { Report }
-import ./inquiry { Inquiry }
+import ./helpers { brink_of, examine }
 import ./model
-import ./samples { sample_street, street_of }
-import ./sweep { Sweep }
-
-fn game_of(code: Str, moves: [Int]) -> Game {
-  Game.replayed(street_of(code), moves, 0) else panic("{code} doesn't allow those moves")
-}
-
-fn report_on(street: Street, color: Color) -> Report {
-  var inquiry = Inquiry(street, color)
-  loop {
-    if inquiry.work() is some(finding) { return Report { color, finding } }
-  }
-}
-
-fn sweep_back(edit book: HintBook, game: Game) {
-  var going = Sweep(game, 250_000)
-  loop {
-    if going.work() is some(brink) { return book.learn_brink(game, brink) }
-  }
-}
+import ./samples { played, street_of }
 
 // Makes each search that the guide asks for, as the page does, and returns how many there were.
 fn search(edit book: HintBook, game: Game) -> Int {
   var searches = 0
   while guide(book, game) is :looking(street, _) {
     if book.needs_sweep(street) {
-      sweep_back(edit book, game)
+      book.learn_brink(game, brink_of(game, 250_000))
     } else {
-      book.remember(street, advice.advise(Color.all.map(color => report_on(street, color))))
+      reports = Color.all.map(color => Report { color, finding: examine(street, color) })
+      book.remember(street, advice.advise(reports))
     }
 
     searches += 1
@@ -48,7 +30,7 @@ fn give_up(edit book: HintBook, street: Street) {
 test "the way back agrees with the model, whatever was asked before" {
   set_time_limit(2m)
   code = each("Eyyr_-E__b_", "Ebb__-W__y_-E___r", "E_yrr-E__r_", "Wyyb-W_r_-W___")
-  var dice = random.new(u32(each(0..6))), game = game_of(code, []), book = HintBook()
+  var dice = random.new(u32(each(0..6))), game = played(street_of(code), []), book = HintBook()
   for _ in 0..4 {
     for _ in 0..dice.below(4) { _ = game.undo() }
     for _ in 0..dice.below(7) { _ = game.advance(dice.below(game.start.lanes.size)) }
@@ -65,7 +47,7 @@ test "the way back agrees with the model, whatever was asked before" {
 test "wherever the first search gives up, one sweep gives the model's way back" {
   set_time_limit(2m)
   code = each("Eyyr_-E__b_", "Ebb__-W__y_-E___r", "E_yrr-E__r_", "Wyyb-W_r_-W___")
-  var dice = random.new(u32(each(0..6))), game = game_of(code, []), book = HintBook()
+  var dice = random.new(u32(each(0..6))), game = played(street_of(code), []), book = HintBook()
   for _ in 0..dice.below(12) { _ = game.advance(dice.below(game.start.lanes.size)) }
   if game.is_won() { _ = game.undo() }
   for street in game.streets() { book.remember(street, :undecided) }
@@ -78,7 +60,7 @@ test "wherever the first search gives up, one sweep gives the model's way back" 
 }
 
 test "where a sweep gives up, no earlier street needs one, even once it's in play" {
-  var game = game_of("Eyyr_-E__b_", [0, 0, 0]), book = HintBook()
+  var game = played(street_of("Eyyr_-E__b_"), [0, 0, 0]), book = HintBook()
   for street in game.streets()[1..] { book.remember(street, :undecided) }
   book.learn_brink(game, :undecided(2))
   expect search(edit book, game) == 1
@@ -91,16 +73,16 @@ test "where a sweep gives up, no earlier street needs one, even once it's in pla
 test "a long dead end takes few searches, and a short one no more than it needs" {
   set_time_limit(2m)
   var dice = random.new(1), book = HintBook()
-  long = game_of("Wbb_r-Wybbb", [0] + List.filled_by(99, _ => dice.below(2)))
+  long = played(street_of("Wbb_r-Wybbb"), [0] + List.filled_by(99, _ => dice.below(2)))
   expect Set.of(long.streets()).size > 30
   expect search(edit book, long) <= 14 and guide(book, long) == :undo(100, true)
 
-  short = game_of("Eyyr_-E__b_", [1, 1])
+  short = played(street_of("Eyyr_-E__b_"), [1, 1])
   expect search(edit book, short) == 2 and guide(book, short) == :undo(1, true)
 }
 
 test "a street where the search gave up is passed over, but isn't called a dead end" {
-  var game = game_of("Eyyr_-E__b_", [0, 0]), book = HintBook()
+  var game = played(street_of("Eyyr_-E__b_"), [0, 0]), book = HintBook()
   give_up(edit book, game.streets()[1])
   _ = search(edit book, game)
   expect guide(book, game) == :undo(2, true)
@@ -109,7 +91,7 @@ test "a street where the search gave up is passed over, but isn't called a dead 
 }
 
 test "the way back stops at an undecided street once an earlier route runs through it" {
-  game = game_of("Eyyr_-E__b_", [1, 1])
+  game = played(street_of("Eyyr_-E__b_"), [1, 1])
   var book = HintBook()
   give_up(edit book, game.streets()[1])
   _ = search(edit book, game)
@@ -117,7 +99,7 @@ test "the way back stops at an undecided street once an earlier route runs throu
 }
 
 test "a street isn't called unwinnable if the search gave up on its start" {
-  var game = game_of("Eyyr_-E__b_", [0]), book = HintBook()
+  var game = played(street_of("Eyyr_-E__b_"), [0]), book = HintBook()
   give_up(edit book, game.start)
   _ = search(edit book, game)
   expect guide(book, game) == :undecided(true)

@@ -1,14 +1,8 @@
+import ./helpers { examine }
 import ./model
 import ./notation
 import ./route { follow }
 import ./samples { Seed, sample_street, street_of }
-
-fn examine(street: Street, color: Color, limits: Limits = Limits {}) -> Finding {
-  var inquiry = Inquiry(street, color, limits: limits)
-  loop {
-    if inquiry.work() is some(finding) { return finding }
-  }
-}
 
 test "a color is impossible by the remainders, and never because a search failed" {
   apart = street_of("Er__-E___-E_y_")

@@ -1,11 +1,7 @@
-import ./samples { street_of }
+import ./samples { played, street_of }
 
 // The upper lane takes three steps to reach the yellow umbrella, and the lower one step.
 const start = street_of("Er___-E___y")
-
-fn played(street: Street, moves: [Int], watched: Int = 0) -> Game {
-  Game.replayed(street, moves, watched) else panic("that can't be played")
-}
 
 test "only a shorter win replaces a best" {
   var records = Records()

@@ -1,10 +1,16 @@
-// Streets for the other tests to try.
+// Streets and games for the other tests to try.
 import random
 import ./color { Color }
+import ./game { Game }
 import ./notation
 import ./street { Lane, Street }
 
 pub fn street_of(code: Str) -> Street { notation.parse(code) else panic("{code} isn't a street") }
+
+// Lanes are counted from 0 here, as they are in the rules.
+pub fn played(start: Street, moves: [Int], watched: Int = 0) -> Game {
+  Game.replayed(start, moves, watched) else panic("{notation.write(start)} doesn't allow that game")
+}
 
 pub type Seed = u32
 

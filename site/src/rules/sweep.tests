@@ -1,14 +1,8 @@
 import random
+import ./helpers { brink_of }
 import ./model
 import ./notation
 import ./samples { Seed, sample_street }
-
-fn brink_of(game: Game, limit: Int) -> Brink {
-  var sweep = Sweep(game, limit)
-  loop {
-    if sweep.work() is some(brink) { return brink }
-  }
-}
 
 test "a sweep agrees with the model, and gives up only where its limit's worth follow" (
   seed: Seed,
