@@ -1,5 +1,6 @@
 import test_tabs { BrowserTab, becomes_true, css, open_blank_tab, wait }
 import ./helpers { ask_for_hint, last_verdicts, reasons, score, verdicts }
+import ./rules/samples { roundabout, roundabout_short_cut }
 
 with test_tabs
 
@@ -109,7 +110,7 @@ test "a hint that's asked for during a route stays, and is about the street that
 
 test "opening the help stops a route that's being watched" {
   set_time_limit(5m)
-  tab = open_draft("Ey_y_b_y_-Wr___bbyr-Err__ry__")
+  tab = open_draft(roundabout)
   expect last_verdicts(tab)[2] == "11 moves"
   tab.click("Watch the route to blue")
   wait(3s)
@@ -148,7 +149,7 @@ test "no button of the game, and no key, leaves the page making moves of its own
 
 test "a hint knows the route that was being watched, where a fresh search would give up" {
   set_time_limit(2m)
-  tab = open_draft("Ey_y_b_y_-Wr___bbyr-Err__ry__")
+  tab = open_draft(roundabout)
   expect verdicts(tab)[2] == "80 moves"
   tab.click("Watch the route to blue")
   wait(8.2s)
@@ -158,9 +159,10 @@ test "a hint knows the route that was being watched, where a fresh search would 
 
 test "a route of 80 moves gives way to the shortest, which a hint then knows" {
   set_time_limit(5m)
-  tab = open_draft("Ey_y_b_y_-Wr___bbyr-Err__ry__")
+  tab = open_draft(roundabout)
   expect last_verdicts(tab) == ["Impossible", "Impossible", "11 moves"]
-  expect reasons(tab)[2] == "Advance 3, 2, 2, 2, 1, 1, 3, 1, 1, 2, 2. No route is shorter."
+  lanes = roundabout_short_cut.map(lane => "{lane}").join(", ")
+  expect reasons(tab)[2] == "Advance {lanes}. No route is shorter."
   tab.click("Play this street")
   expect ask_for_hint(tab).ends_with("leads to all blue in 11 moves.")
 }
@@ -194,7 +196,7 @@ test "when nothing is settled, the verdict stays with a better figure, and the p
 
 test "Watch works while the page looks further, and that search ends with the workshop" {
   set_time_limit(5m)
-  tab = open_draft("Ey_y_b_y_-Wr___bbyr-Err__ry__")
+  tab = open_draft(roundabout)
   expect verdicts(tab)[2] == "80 moves" and tab.is_visible("Still looking…")
   tab.click("Watch the route to blue")
   wait(3s)
@@ -206,7 +208,7 @@ test "Watch works while the page looks further, and that search ends with the wo
 
 test "an edit drops the further search, and nothing of it reaches the new street" {
   set_time_limit(5m)
-  tab = open_draft("Ey_y_b_y_-Wr___bbyr-Err__ry__")
+  tab = open_draft(roundabout)
   expect verdicts(tab)[2] == "80 moves" and tab.is_visible("Still looking…")
   tab.click("Clear")
   expect not tab.is_visible("Still looking…")

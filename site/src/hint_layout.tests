@@ -1,6 +1,7 @@
 // Where a hint's words go, on screens of every shape.
 import test_tabs { BoundingBox, BrowserTab, becomes_true, css, wait }
 import ./helpers { ask_for_hint, open_page, play }
+import ./rules/samples { roundabout }
 
 with test_tabs
 
@@ -53,7 +54,7 @@ test "on any screen, wherever it's scrolled to, the longest hints are in sight a
   set_time_limit(10m)
   (address, lanes, wording): (Text, List<Int>, Text) = each(
     ("/?puzzle=12", [4], "there's a route further back"),
-    ("/?street=Ey_y_b_y_-Wr___bbyr-Err__ry__-W________-W________", [], "route is undecided"),
+    ("/?street={roundabout}-W________-W________", [], "route is undecided"),
   )
 
   tab = open_page(address)
@@ -69,7 +70,7 @@ test "on any screen, wherever it's scrolled to, the longest hints are in sight a
 test "an answer that's longer than the wait for it comes into sight, and moves no button" {
   set_time_limit(5m)
   (width, height) = each((320, 480), (480, 320), (861, 320))
-  tab = open_page("/?street=Ey_y_b_y_-Wr___bbyr-Err__ry__")
+  tab = open_page("/?street={roundabout}")
   tab.resize(width, height)
   scroll_just_to_hint(tab, height)
   tab.tap("Hint")

@@ -1,6 +1,7 @@
 import test_tabs { css, wait }
 import ./helpers { ask_for_hint, letter_at, open_page, play }
 import ./rules/puzzles
+import ./rules/samples { roundabout }
 
 with test_tabs
 
@@ -86,7 +87,7 @@ test "a hint previews its move on the avenue" {
 
 test "a hint says so when its route may not be the shortest" {
   set_time_limit(2m)
-  tab = open_page("/?street=Ey_y_b_y_-Wr___bbyr-Err__ry__")
+  tab = open_page("/?street={roundabout}")
   expect ask_for_hint(tab)
     == "Advance lane 1. The shortest route is undecided, but this one leads to all blue in 80 moves."
 }
@@ -104,7 +105,7 @@ test "each puzzle's first hint is known to be the shortest, and agrees with its 
 
 test "an earlier hint's long route doesn't hide a short one that has come within reach" {
   set_time_limit(2m)
-  tab = open_page("/?street=Ey_y_b_y_-Wr___bbyr-Err__ry__")
+  tab = open_page("/?street={roundabout}")
   expect ask_for_hint(tab).ends_with("all blue in 80 moves.")
 
   // These are the first nine of the 80.

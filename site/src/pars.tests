@@ -2,15 +2,13 @@ import test_tabs { BrowserTab, css, wait }
 import ./helpers {
   ask_for_hint, card, is_working_out_par, open_page, par_words, play, score, streets_won,
 }
+import ./rules/samples { roundabout, roundabout_short_cut }
 
 with test_tabs
 
-// A hint's own search finds 80 moves here, and the shortest route has 11.
-const far = "/?street=Ey_y_b_y_-Wr___bbyr-Err__ry__"
-
 test "par is the start's, whatever is played meanwhile, and hints learn that it's the shortest" {
   set_time_limit(5m)
-  tab = open_page(far)
+  tab = open_page("/?street={roundabout}")
   play(tab, [1])
   expect score(tab) == ["Moves 1"] and is_working_out_par(tab)
   expect tab.has_text(css(".briefing"), "may have no answer")
@@ -24,7 +22,7 @@ test "par is the start's, whatever is played meanwhile, and hints learn that it'
 
 test "a hint doesn't wait for par, and gets better when that comes" {
   set_time_limit(5m)
-  tab = open_page(far)
+  tab = open_page("/?street={roundabout}")
   expect ask_for_hint(tab).ends_with("all blue in 80 moves.") and is_working_out_par(tab)
   _ = par_words(tab)
   expect tab.is_visible("Advance lane 3. That leads to all blue in 11 moves.")
@@ -51,7 +49,7 @@ test "a street without a par says why" {
 
 test "leaving a street ends its search, and coming back begins it again" {
   set_time_limit(5m)
-  tab = open_page(far)
+  tab = open_page("/?street={roundabout}")
   tab.click(each("Puzzle 3: Round the Block", "Lay out a street"))
   wait(10s)
   expect not score(tab).has("Par 11")
@@ -62,8 +60,8 @@ test "leaving a street ends its search, and coming back begins it again" {
 
 test "the card compares a win with par once that's known" {
   set_time_limit(5m)
-  tab = open_page(far)
-  play(tab, [3, 2, 2, 2, 1, 1, 3, 1, 1, 2, 2])
+  tab = open_page("/?street={roundabout}")
+  play(tab, roundabout_short_cut)
   expect is_working_out_par(tab) and card(tab) == "All blue in 11 moves"
   _ = par_words(tab)
   expect card(tab) == "All blue in 11 moves That's the fewest possible."

@@ -1,5 +1,6 @@
 import test_tabs { css }
 import ./helpers { heading, open_page, par_words, play, score }
+import ./rules/samples { roundabout, roundabout_short_cut }
 
 with test_tabs
 
@@ -21,8 +22,8 @@ test "the best result is kept, and a worse one doesn't replace it" {
 
 test "a linked street keeps a best before its par is known" {
   set_time_limit(2m)
-  tab = open_page("/?street=Ey_y_b_y_-Wr___bbyr-Err__ry__")
-  play(tab, [3, 2, 2, 2, 1, 1, 3, 1, 1, 2, 2])
+  tab = open_page("/?street={roundabout}")
+  play(tab, roundabout_short_cut)
   expect score(tab) == ["Moves 11", "Best 11"]
 }
 

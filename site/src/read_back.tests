@@ -3,7 +3,7 @@ import test_tabs { BrowserTab, css }
 import ./helpers { ask_for_hint, moves_in, open_page, play, reasons, verdicts, win_by_hints }
 import ./rules/model
 import ./rules/notation
-import ./rules/samples { sample_street }
+import ./rules/samples { roundabout, sample_street }
 
 with test_tabs
 
@@ -79,22 +79,19 @@ test "the ledger, the hints and the workshop all agree with the model" {
   expect kinds.size == 3
 }
 
-// Only blue is allowed here, and the scout needs all of its 80 moves.
-const long_way = "Ey_y_b_y_-Wr___bbyr-Err__ry__"
-
 test "a route of 80 moves is spelled out, and can be followed" {
   set_time_limit(5m)
-  tab = open_page("/?street={long_way}")
+  tab = open_page("/?street={roundabout}")
   tab.click("Examine or change it")
   expect verdicts(tab) == ["Impossible", "Impossible", "80 moves"]
   grounds = reasons(tab)[2]
-  expect lanes_in(grounds).size == 80 and model.wins(long_way, lanes_in(grounds), 'b')
+  expect lanes_in(grounds).size == 80 and model.wins(roundabout, lanes_in(grounds), 'b')
   expect grounds.ends_with(" The shortest route is undecided, but takes at least 11 moves.")
 }
 
 test "hints that begin at 80 moves always count down, take a short cut, and win" {
   set_time_limit(5m)
-  tab = open_page("/?street={long_way}")
+  tab = open_page("/?street={roundabout}")
   promises = win_by_hints(tab).map(hint => moves_in(hint))
   expect promises[0] == 80 and promises.last() == 1 and promises.size < 20
   expect tab.is_visible("All blue in {promises.size} moves")
@@ -102,7 +99,7 @@ test "hints that begin at 80 moves always count down, take a short cut, and win"
 
 test "anywhere along the workshop's route, a hint does at least as well as the rest of it" {
   set_time_limit(5m)
-  tab = open_page("/?street={each(long_way, "Wb__bb_r-W___rrr_-E_yyyby_")}")
+  tab = open_page("/?street={each(roundabout, "Wb__bb_r-W___rrr_-E_yyyby_")}")
   tab.click("Examine or change it")
   _ = verdicts(tab)
   grounds = reasons(tab).first_where(it => it.contains("is undecided")) else panic("all is decided")

@@ -1,7 +1,7 @@
 import test_tabs { BrowserTab, css, wait }
 import ./helpers { card, open_page, par_words, play, score, street_in_play, streets_won }
 import ./rules/notation
-import ./rules/samples { sample_street }
+import ./rules/samples { roundabout, roundabout_short_cut, sample_street }
 
 with test_tabs
 
@@ -70,10 +70,9 @@ test "a press opens a street, and any win there puts it first in every tab" {
 
 test "the star comes when par is settled, even on a later visit, and brings back nothing removed" {
   set_time_limit(5m)
-  code = "Ey_y_b_y_-Wr___bbyr-Err__ry__"
-  tab = open_page("/?street={code}")
-  play(tab, [3, 2, 2, 2, 1, 1, 3, 1, 1, 2, 2])
-  expect streets_won(tab) == ["{code} Best 11"]
+  tab = open_page("/?street={roundabout}")
+  play(tab, roundabout_short_cut)
+  expect streets_won(tab) == ["{roundabout} Best 11"]
   meanwhile = each("stay", "leave", "remove")
   if meanwhile == "remove" { tab.click("Remove street 1") }
   if meanwhile == "leave" {
@@ -85,7 +84,7 @@ test "the star comes when par is settled, even on a later visit, and brings back
   _ = par_words(tab)
   tab.visit("/")
   expect streets_won(tab).join("")
-    == if meanwhile == "remove" { "" } else { "{code} Best 11 with a star" }
+    == if meanwhile == "remove" { "" } else { "{roundabout} Best 11 with a star" }
 }
 
 test "200 streets take little room, and the last can be opened and removed, also on a phone" {

@@ -1,5 +1,6 @@
 import test_tabs { css, wait }
 import ./helpers { dealt_par, heading, open_page, par_words, play }
+import ./rules/samples { roundabout, roundabout_short_cut }
 
 with test_tabs
 
@@ -55,8 +56,8 @@ test "the last puzzle's card offers a Downpour, which Enter deals only once the 
 
 test "a linked street's card offers its own grade, or a Shower while no par is known" {
   set_time_limit(5m)
-  tab = open_page("/?street=Ey_y_b_y_-Wr___bbyr-Err__ry__")
-  play(tab, [3, 2, 2, 2, 1, 1, 3, 1, 1, 2, 2])
+  tab = open_page("/?street={roundabout}")
+  play(tab, roundabout_short_cut)
   expect tab.texts(css(".victory button")) == ["Play again", "New Shower"]
   _ = par_words(tab)
   expect tab.texts(css(".victory button")) == ["Play again", "New Downpour"]

@@ -2,7 +2,7 @@ import ./helpers { examine }
 import ./model
 import ./notation
 import ./route { follow }
-import ./samples { Seed, sample_street, street_of }
+import ./samples { Seed, roundabout, sample_street, street_of }
 
 test "a color is impossible by the remainders, and never because a search failed" {
   apart = street_of("Er__-E___-E_y_")
@@ -111,7 +111,7 @@ test "the least that a route takes is as far as 40,000 arrangements reach" {
 test "the scout finds a route of 80 moves" {
   set_time_limit(2m)
   (code, color): (Text, Color) = each(
-    ("Ey_y_b_y_-Wr___bbyr-Err__ry__", Color.blue),
+    (roundabout, Color.blue),
     ("Eb_brb___-E__y_bry_-E_ry__rrb-Wryr__yy_-E__yb___b", Color.yellow),
   )
 
