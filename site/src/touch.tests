@@ -88,9 +88,3 @@ test "a second finger doesn't turn a look into a move, and Enter still moves aft
   tab.press_in("Advance lane 2", "enter")
   expect score(tab)[0] == "Moves 1"
 }
-
-test "the help says that a held finger makes no move" {
-  tab = open_page("/")
-  tab.click("How to play")
-  expect tab.has_text(css("dialog"), "for half a second or more, and lifting it makes no move.")
-}

@@ -1,8 +1,37 @@
 import test_tabs { css, wait }
-import ./helpers { dealt_par, heading, open_page, par_words, play }
+import ./helpers { card, dealt_par, heading, open_page, painted, par_words, play, score }
 import ./rules/samples { roundabout, roundabout_short_cut }
 
 with test_tabs
+
+test "a win at par is called the fewest, and leads to the next puzzle" {
+  set_time_limit(2m)
+  tab = open_page("/")
+  play(tab, [1])
+  expect card(tab) == "All blue in 1 move That's the fewest possible."
+  expect tab.texts(css(".verdict")) == ["Impossible", "Impossible", "Matched"]
+  tab.click("Next puzzle")
+  expect tab.address() == "/?puzzle=2" and heading(tab) == "Mind the Gap"
+  expect score(tab) == ["Moves 0", "Par 2"] and not tab.is_visible(css(".victory"))
+  expect painted(tab, 2, 4) == "yyr_-__b_"
+}
+
+test "a longer win is told the par, and a won street takes no more moves" {
+  set_time_limit(2m)
+  tab = open_page("/?puzzle=6")
+  play(tab, [1, 3, 3, 1, 1])
+  tab.press_in("Advance lane 2", "enter")
+  expect card(tab) == "All blue in 5 moves It can be done in 4."
+  tab.click("Play again")
+  expect score(tab)[0] == "Moves 0" and not tab.is_visible(css(".victory"))
+}
+
+test "the last puzzle has no next one" {
+  set_time_limit(2m)
+  tab = open_page("/?puzzle=12")
+  play(tab, [5, 3, 3, 1, 2, 2, 3])
+  expect tab.is_visible("All yellow in 7 moves") and not tab.is_visible("Next puzzle")
+}
 
 test "a second Enter doesn't skip the win, and one after the card has shown opens the next puzzle" {
   set_time_limit(2m)
