@@ -121,11 +121,17 @@ test "a dead end of 247,439 arrangements, just within the limit, is settled" {
   expect ask_for_hint(tab) == unwinnable and is_working_out_par(tab)
 }
 
-test "a route that the first search misses is given, in place of advice to undo" {
+test "a route that the first search misses is given in place of advice to undo, and wins" {
   set_time_limit(5m)
   tab = open_page("/?puzzle=11")
   play(tab, [3, 1, 4, 4, 2, 2])
-  expect ask_for_hint(tab) == "Advance lane 3. That leads to all blue in 12 moves."
+  taken = win_by_hints(tab)
+  expect taken.size == 12 and taken[0] == "Advance lane 3. That leads to all blue in 12 moves."
+  for done, words in taken {
+    expect words.ends_with(". That leads to all blue in {(12 - done).with_noun("move")}.")
+  }
+
+  expect card(tab) == "All blue in 18 moves It can be done in 7." and score(tab)[2] == "Best 18"
 }
 
 // After lane 4, both searches give up.
@@ -218,4 +224,17 @@ test "a dead end that's too large for the first search is settled, and so is all
   }
 
   expect hint(tab) == "Advance lane 3. That leads to all yellow in 2 moves."
+}
+
+test "a move after an Undo puts the advice away, and a visit to the workshop doesn't" {
+  set_time_limit(5m)
+  tab = open_page(trap)
+  play(tab, [2, 1, 2, 3])
+  expect ask_for_hint(tab) == "Dead end. Undo 4 moves."
+  tab.click("Undo")
+  play(tab, [1])
+  expect shows_no_hint(tab)
+  expect ask_for_hint(tab) == "Dead end. Undo 4 moves."
+  for link in ["Lay out a street", "Play"] { tab.click(link) }
+  expect hint(tab) == "Dead end. Undo 4 moves." and lit(tab) == ["Undo"]
 }

@@ -23,6 +23,26 @@ fn scroll_just_to_hint(tab: BrowserTab, height: Int) {
   tab.scroll_by(css("h1"), 0.0, max(0.0, (button.y + button.height - F64(height)).ceil()))
 }
 
+fn bottom(box: BoundingBox) -> F64 { box.y + box.height }
+
+test "a hint lies below the lanes, above the notes or below the buttons, to suit the window" {
+  set_time_limit(2m)
+  tab = open_page("/?puzzle=2")
+  tab.resize(1280, 800)
+  play(tab, [1])
+  _ = ask_for_hint(tab)
+  (words, picture) = (css(".hint"), css("a[href$='puzzle=2'] > svg:has(circle)"))
+  expect bottom(tab.bounding_box("Advance lane 2")) <= tab.bounding_box(words).y
+  expect bottom(tab.bounding_box(words)) <= tab.bounding_box("Hint").y and tab.is_visible(picture)
+
+  tab.resize(1280, 720)
+  expect bottom(tab.bounding_box(words)) <= tab.bounding_box(css(".briefing h2")).y
+  expect not tab.is_visible(picture)
+
+  tab.resize(390, 800)
+  expect bottom(tab.bounding_box("Hint")) <= tab.bounding_box(words).y
+}
+
 test "on a phone on its side, a hint covers none of five lanes" {
   set_time_limit(5m)
   tab = open_page("/?puzzle=12")

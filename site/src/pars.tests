@@ -95,6 +95,21 @@ test "a best that equals the at-least figure is the par, whichever is found firs
   expect_par_of_ten(other)
 }
 
+test "removing that best leaves par undecided, and the doubt returns once a reload finds no win" {
+  set_time_limit(5m)
+  tab = open_page("/?street={close_code}")
+  play(tab, in_ten)
+  expect_par_of_ten(tab)
+  tab.click("Remove street 1")
+  expect par_words(tab) == at_least_ten and score(tab) == ["Moves 10"]
+  expect card(tab) == "All yellow in 10 moves" and tab.is_visible("New Shower")
+  tab.click("Restart")
+  expect par_words(tab) == at_least_ten
+  tab.reload()
+  expect par_words(tab)
+    == "Par is undecided, and this one may have no answer. If there's a route, it takes at least 10 moves."
+}
+
 test "a longer win ends the doubt, even across a reload, and leaves par undecided" {
   set_time_limit(5m)
   tab = open_page("/?street={close_code}")

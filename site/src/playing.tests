@@ -42,6 +42,19 @@ test "at the bare address, a reload keeps a second try, and a new tab moves on" 
   expect heading(open_page("/")) == "Mind the Gap"
 }
 
+test "the next puzzle's game outlasts a reload, and a visit to the bare address" {
+  set_time_limit(2m)
+  tab = open_page("/")
+  play(tab, [2])
+  wait(1.5s)
+  tab.click("Next puzzle")
+  play(tab, [2])
+  tab.reload()
+  expect heading(tab) == "Mind the Gap" and score(tab)[0] == "Moves 1"
+  tab.visit("/")
+  expect heading(tab) == "Mind the Gap" and score(tab)[0] == "Moves 1"
+}
+
 // Two of these are the same street, as a puzzle and as a link, and two are won in a move or two.
 const links: List<(Text, Text)> = [
   ("/?puzzle=2", "Eyyr_-E__b_"),
@@ -205,6 +218,29 @@ test "a second try that an earlier page kept goes on at the bare address" {
   tab.store(:session, "game", kept, is_heard: false)
   tab.reload()
   expect heading(tab) == "First Drops" and score(tab) == ["Moves 1", "Par 1", "Best 1"]
+}
+
+test "results with pars, and a game with its address, open as they were saved" {
+  set_time_limit(2m)
+  tab = open_page("/")
+  records = `{"fewest_moves":{"Er_y_r_-W_y_r_y-E_b__b_":1,"Er__r-Er_y_-Er_br":3,"Wbrr_-Wyrry-E__b_":5},"pars":{"Er__r-Er_y_-Er_br":3,"Wbrr_-Wyrry-E__b_":3}}`
+  kept = `{"puzzle":0,"start":"Er_y_r_-W_y_r_y-E_b__b_","moves":[2],"watched":0,"address":"/","first_puzzle":0}`
+  tab.store(:local, "records", records)
+  tab.store(:session, "game", kept, is_heard: false)
+  tab.reload()
+  expect heading(tab) == "First Drops" and score(tab) == ["Moves 1", "Par 1", "Best 1"]
+  expect streets_won(tab) == ["Wbrr_-Wyrry-E__b_ Best 5", "Er__r-Er_y_-Er_br Best 3 with a star"]
+  expect tab.stored(:local, "records") == records and tab.stored(:session, "game") == kept
+}
+
+test "a damaged game at the bare address gives way to the start of the same puzzle" {
+  set_time_limit(2m)
+  tab = open_page("/")
+  play(tab, [2])
+  kept = tab.stored(:session, "game") else panic("no game is kept")
+  tab.store(:session, "game", kept.replace("[1]", "[9]"), is_heard: false)
+  tab.reload()
+  expect heading(tab) == "First Drops" and score(tab) == ["Moves 0", "Par 1", "Best 1"]
 }
 
 test "a kept game that's damaged gives way to the start, which plays as usual" {

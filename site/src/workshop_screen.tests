@@ -1,5 +1,5 @@
 import test_tabs { BrowserTab, css }
-import ./helpers { heading, open_page, painted, par_words, play, score }
+import ./helpers { heading, open_page, painted, par_words, play, score, verdicts }
 
 with test_tabs
 
@@ -34,6 +34,23 @@ test "a street can be laid out, and then played" {
   tab.click("Play this street")
   _ = par_words(tab)
   expect tab.address() == "/?street=Er___-E___b" and score(tab) == ["Moves 0", "Par 1", "Best 1"]
+}
+
+test "the largest street can be laid out, and needs two colors to be played or shared" {
+  set_time_limit(2m)
+  tab = open_page(workshop)
+  for _ in 0..2 { tab.click("More lanes") }
+  for _ in 0..3 { tab.click("More spots") }
+  expect tab.is_disabled("More lanes") and tab.is_disabled("More spots")
+  tab.click("Clear")
+  tab.press("b")
+  tab.click("Lane 5, spot 8")
+  expect tab.is_visible("A street needs two colors before it can be played.")
+  expect tab.is_disabled("Copy link")
+  tab.press("y")
+  tab.click("Lane 4, spot 1")
+  expect verdicts(tab) == ["1 move", "Impossible", "Impossible"]
+  expect draft(tab) == "E________-W________-E________-Wy_______-E_______b"
 }
 
 test "a spot is repainted by another color, and cleared by its own or by Gap" {
