@@ -1,10 +1,10 @@
 // Runs a search without freezing the page.
 import ./rules/advice { Advice, Report }
+import ./rules/arrangements { is_far_from_a_win }
 import ./rules/color { Color }
 import ./rules/game { Game }
 import ./rules/hint_book { wins_within }
 import ./rules/inquiry { Finding, Inquiry, Limits }
-import ./rules/route { is_far_from_a_win }
 import ./rules/street { Street }
 import ./rules/sweep { Brink, Sweep }
 

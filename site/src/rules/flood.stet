@@ -1,9 +1,9 @@
 // Gathers every arrangement that follows from a street, nearest first, unless one of them wins. It
 // keeps no routes, and so can go back a move without trying anything twice.
-import ./route {
-  AnyRoute, a_move_follows, end_of, follows_from, is_lost, leads_to_at_least,
-  what_follows_later_follows,
+import ./arrangements {
+  a_move_follows, follows_from, leads_to_at_least, what_follows_later_follows,
 }
+import ./route { AnyRoute, end_of, is_lost }
 import ./street { Street }
 
 pub type Step = found_a_win | exhausted | unfinished

@@ -1,10 +1,12 @@
 // What Hint tells the player of a game: the way on from where it stands, or else the way back.
 import ./advice { Advice }
+import ./arrangements { is_vast }
 import ./color { Color }
 import ./game { Game }
 import ./hint_book { HintBook }
 import ./remainders
-import ./route { AnyRoute, end_of, is_lost, is_vast, routes_join, solves }
+import ./route { is_lost, solves }
+import ./route_lemmas { a_dead_end_lasts }
 import ./street { Street }
 
 // Unless `is_dead_end`, the search gave up on the street in play, which may still have a route.
@@ -155,27 +157,5 @@ pub proof fn the_way_back_leads_to_a_win(book: HintBook, game: Game, undone: Gam
         next is :follow(color, route, _) and solves(undone.street, route, color)
       }
     }
-  }
-}
-
-proof fn a_dead_end_lasts(game: Game, dead: Int, done: Int) {
-  require 0 <= dead <= done <= game.moves.size, is_lost(game.street_after(dead))
-  claim is_lost(game.street_after(done))
-
-  (before, after) = (game.moves[..dead], game.moves[dead..done])
-  routes_join(game.start, before, after)
-  no_route_leaves_a_dead_end(game.street_after(dead), after)
-}
-
-proof fn no_route_leaves_a_dead_end(street: Street, route: [Int]) {
-  require is_lost(street)
-  claim is_lost(end_of(street, route))
-
-  later = end_of(street, route)
-  prove every rest: AnyRoute { end_of(later, rest.lanes).matching_color() is none } by {
-    routes_join(street, route, rest.lanes)
-
-    // A win from there would make a longer one from here.
-    prove end_of(street, AnyRoute { lanes: route + rest.lanes }.lanes).matching_color() is none
   }
 }

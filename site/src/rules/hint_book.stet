@@ -4,15 +4,16 @@
 // another, and someone who followed every hint might be led in circles. But unless that route is
 // the shortest, the street is still searched, since a far shorter one may have come within reach.
 import ./advice { Advice }
+import ./arrangements {
+  an_earlier_street_is_as_vast, is_far_from_a_win, is_vast, near_arrangements_follow,
+}
 import ./color { Color }
 import ./game { Game }
 import ./inquiry { Finding }
 import ./par { Par }
 import ./remainders
-import ./route {
-  end_of, has_no_win_under, is_far_from_a_win, is_lost, is_vast, near_arrangements_follow,
-  routes_join, solves, what_follows_later_follows,
-}
+import ./route { has_no_win_under, is_lost, solves }
+import ./route_lemmas { a_move_gains_one_at_most, first_move_leaves_the_rest }
 import ./street { Street }
 import ./sweep { Brink }
 
@@ -186,32 +187,4 @@ fn HintBook.remember_route(
 
   proof remainders.a_route_keeps_the_ruling(street, route, color)
   @hints[street] = :follow(color, route, is_shortest)
-}
-
-proof fn first_move_leaves_the_rest(start: Street, route: [Int]) {
-  require route.size > 0, start.has_lane(route[0])
-  claim end_of(start, route) == end_of(start.advanced(route[0]), route[1..])
-
-  if route.size > 1 { first_move_leaves_the_rest(start, route[..route.size - 1]) }
-}
-
-// So the rest of a shortest route is a shortest route too.
-proof fn a_move_gains_one_at_most(start: Street, lane: Int, moves: Int) {
-  require start.has_lane(lane), has_no_win_under(start, moves), moves <= Size.max_items()
-  claim has_no_win_under(start.advanced(lane), moves - 1)
-
-  prove every rest: List<Int> {
-    end_of(start.advanced(lane), rest) == end_of(start, [lane] + rest)
-  } by {
-    first_move_leaves_the_rest(start, [lane] + rest)
-  }
-}
-
-proof fn an_earlier_street_is_as_vast(game: Game, earlier: Int, done: Int) {
-  require 0 <= earlier <= done <= game.moves.size, is_vast(game.street_after(done))
-  claim is_vast(game.street_after(earlier))
-
-  (before, after) = (game.moves[..earlier], game.moves[earlier..done])
-  routes_join(game.start, before, after)
-  what_follows_later_follows(game.street_after(earlier), after)
 }

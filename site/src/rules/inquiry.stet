@@ -1,10 +1,9 @@
 // Finds out what can be said of one color in one street. The work is done a little at a time, so
 // that the page can go on drawing.
+import ./arrangements { has_arrangements_in_all, has_arrangements_within }
 import ./color { Color }
 import ./remainders
-import ./route {
-  has_arrangements_in_all, has_arrangements_within, has_no_route, has_no_route_under, solves,
-}
+import ./route { has_no_route, has_no_route_under, solves }
 import ./scout { Scout, after_steps, finds_nothing }
 import ./street { Street }
 import ./survey { Survey, nothing_is_nearer }

@@ -1,11 +1,10 @@
 // A street's par is the fewest moves from its start to any one color. It's worked out a little at a
 // time, so that the page can go on drawing.
+import ./arrangements { has_arrangements_in_all, has_arrangements_within }
 import ./color { Color }
 import ./inquiry { survey_steps_at_once }
 import ./remainders
-import ./route {
-  follow, has_arrangements_in_all, has_arrangements_within, has_no_route, has_no_win_under, solves,
-}
+import ./route { follow, has_no_route, has_no_win_under, solves }
 import ./street { Street }
 import ./survey { Survey, nothing_is_nearer }
 

@@ -1,10 +1,8 @@
 // The exact search. It tries every route of one move, then every route of two, and so on, so the
 // first that it finds is a shortest one.
+import ./arrangements { has_arrangements_in_all, has_arrangements_within, leads_to }
 import ./color { Color }
-import ./route {
-  AnyRoute, Trail, end_of, has_arrangements_in_all, has_arrangements_within, has_no_route,
-  has_no_route_under, leads_to, solves,
-}
+import ./route { AnyRoute, Trail, end_of, has_no_route, has_no_route_under, solves }
 import ./street { Street }
 
 pub type Goal = one(Color) | any_color

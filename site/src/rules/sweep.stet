@@ -1,10 +1,11 @@
 // Finds where a game's dead end begins, by going back from the street in play. All that follows
 // from a street follows from the one before it too, so one flood serves for the whole game.
+import ./arrangements { leads_to_at_least, near_arrangements_follow }
 import ./color { Color }
 import ./flood { Flood }
 import ./game { Game }
 import ./par { ParSearch }
-import ./route { has_no_win_under, is_lost, leads_to_at_least, near_arrangements_follow, solves }
+import ./route { has_no_win_under, is_lost, solves }
 import ./street { Street }
 
 // The game's last street that isn't shown to be lost, which it stood at after `done` moves.
