@@ -6,6 +6,7 @@ import ./rules/guidance { guide, knows_a_win }
 import ./rules/hint_book { HintBook }
 import ./rules/inquiry { Finding }
 import ./rules/par { Par }
+import ./rules/promised
 import ./rules/street { Street }
 import ./searching
 
@@ -56,7 +57,7 @@ pub fn learn(street: Street, color: Color, finding: Finding) {
 }
 
 pub fn learn_par(street: Street, par: Par) {
-  proved require par.is_true_of(street) and par.looked_far_enough(street)
+  proved require par.is_true_of(street) and par.surveyed_enough(street, promised.deep_size)
 
   @known.learn_par(street, par)
 }

@@ -3,12 +3,12 @@ import ./address
 import ./hints
 import ./playing
 import ./progress
+import ./rules/limits { deep_limit }
 import ./rules/par { Par, ParSearch }
 import ./rules/par_book { ParBook }
+import ./rules/promised
 import ./rules/street { Street }
 import ./wording
-
-const survey_size = 250_000
 
 var known = ParBook()
 
@@ -41,7 +41,7 @@ tested claim if @best is not none
 tested claim if @best is some(best) { not @sentence.contains("at least {best} ") }
 
 pub fn learn(street: Street, par: Par) {
-  proved require par.is_true_of(street) and par.looked_far_enough(street)
+  proved require par.is_true_of(street) and par.surveyed_enough(street, promised.deep_size)
 
   @known.remember(street, par)
   hints.learn_par(street, par)
@@ -59,7 +59,7 @@ task work_out {
 
   :custom(street) = copy playing.level else return
   if @known.get(street) is not none { return }
-  var search = ParSearch(street, survey_size)
+  var search = ParSearch(street, deep_limit)
   loop {
     // The player is waiting for a hint and not for this, so a hint's search goes first.
     if not hints.is_looking and search.work() is some(par) { return learn(street, par) }

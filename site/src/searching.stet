@@ -1,37 +1,35 @@
-// Runs a search without freezing the page.
+// Runs a search without freezing the page. rules/limits.stet says which runs when.
 import ./rules/advice { Advice, Report }
-import ./rules/arrangements { is_far_from_a_win }
 import ./rules/color { Color }
 import ./rules/game { Game }
 import ./rules/hint_book { wins_within }
-import ./rules/inquiry { Finding, Inquiry, Limits }
+import ./rules/inquiry { Finding, Inquiry }
+import ./rules/limits { Limits, deep_limit, first_limits, further_limits }
+import ./rules/promised { is_far_from_a_win }
 import ./rules/street { Street }
 import ./rules/sweep { Brink, Sweep }
 
-// README.md's figures. They're apart from the limits that the code uses, so that cutting those
-// breaks a claim.
-const promised_limits = Limits { survey_size: 40_000, scout_depth: 80, scout_width: 250 }
-
+// The first search, for one color.
 pub fn examine(street: Street, color: Color) -> Finding {
   claim result.is_true_of(street, color)
-  claim result.took_full_effort(street, color, promised_limits)
+  claim result.surveyed_and_scouted_enough(street, color, promised.first_search)
 
-  await inquire(street, color, Limits {})
+  await inquire(street, color, first_limits)
 }
 
-// The workshop's second search, for what the first leaves undecided. The scout has had its turn.
+// The workshop's second search, for what the first leaves undecided.
 pub fn look_further(street: Street, color: Color) -> Finding {
   claim result.is_true_of(street, color)
-  claim result.looked_far_enough(street)
+  claim result.surveyed_enough(street, promised.deep_size)
 
-  await inquire(street, color, Limits { survey_size: 250_000, scout_depth: 0 })
+  await inquire(street, color, further_limits)
 }
 
 fn inquire(street: Street, color: Color, limits: Limits) -> Finding {
   claim result.is_true_of(street, color)
-  claim result.took_full_effort(street, color, limits)
+  claim result.surveyed_and_scouted_enough(street, color, limits)
 
-  var inquiry = Inquiry(street, color, limits: limits)
+  var inquiry = Inquiry(street, color, limits)
   loop {
     if inquiry.work() is some(finding) { return finding }
     await sleep(1ms)
@@ -46,7 +44,7 @@ pub fn find_advice(street: Street) -> Advice {
     any report: Report {
       report.finding is :undecided(_)
         and report.finding.is_true_of(street, report.color)
-        and report.finding.took_full_effort(street, report.color, promised_limits)
+        and report.finding.surveyed_and_scouted_enough(street, report.color, promised.first_search)
     }
   }
 
@@ -55,7 +53,7 @@ pub fn find_advice(street: Street) -> Advice {
     any report: Report {
       report.color == color
         and report.finding.is_true_of(street, color)
-        and report.finding.took_full_effort(street, color, promised_limits)
+        and report.finding.surveyed_and_scouted_enough(street, color, promised.first_search)
         and (if report.finding.route() is some(found) { wins_within(result, found.size) })
     }
   }
@@ -70,9 +68,9 @@ pub fn find_advice(street: Street) -> Advice {
 
 // Hint's second search, for a game in which the first has left a street undecided.
 pub fn find_brink(game: Game) -> Brink {
-  claim result.is_true_of(game, 250_000)
+  claim result.is_true_of(game, promised.deep_size)
 
-  var search = Sweep(game, 250_000)
+  var search = Sweep(game, deep_limit)
   loop {
     if search.work() is some(brink) { return brink }
     await sleep(1ms)

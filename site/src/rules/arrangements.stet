@@ -1,7 +1,7 @@
 // How many arrangements a street leads to. Claims use these counts to say when a search may give
 // up.
 import ./game { Game }
-import ./route { AnyRoute, end_of, has_no_win_under }
+import ./route { AnyRoute, end_of }
 import ./route_lemmas { routes_join }
 import ./street { Street }
 
@@ -27,13 +27,6 @@ pub spec fn has_arrangements_in_all(start: Street, count: Int) -> Bool {
   }
 }
 
-// Whether README.md's 40,000 arrangements are all as near as any win, so that a search may give up.
-pub spec fn is_far_from_a_win(start: Street) -> Bool {
-  any moves: Int {
-    has_no_win_under(start, moves) and has_arrangements_within(start, 40_000, moves)
-  }
-}
-
 pub spec fn follows_from(start: Street, street: Street) -> Bool {
   opaque
 
@@ -48,9 +41,6 @@ pub spec fn leads_to_at_least(start: Street, count: Int) -> Bool {
       and (every street in seen { follows_from(start, street) })
   }
 }
-
-// Whether README.md's 250,000 arrangements follow, so that a hint may leave the street undecided.
-pub spec fn is_vast(start: Street) -> Bool { leads_to_at_least(start, 250_000) }
 
 // All that follows from the end of a route follows from its start.
 pub proof fn what_follows_later_follows(start: Street, route: [Int]) {
@@ -88,9 +78,9 @@ pub proof fn near_arrangements_follow(start: Street, count: Int, limit: Int) {
   }
 }
 
-pub proof fn an_earlier_street_is_as_vast(game: Game, earlier: Int, done: Int) {
-  require 0 <= earlier <= done <= game.moves.size, is_vast(game.street_after(done))
-  claim is_vast(game.street_after(earlier))
+pub proof fn an_earlier_street_leads_to_as_many(game: Game, earlier: Int, done: Int, count: Int) {
+  require 0 <= earlier <= done <= game.moves.size, leads_to_at_least(game.street_after(done), count)
+  claim leads_to_at_least(game.street_after(earlier), count)
 
   (before, after) = (game.moves[..earlier], game.moves[earlier..done])
   routes_join(game.start, before, after)

@@ -3,14 +3,13 @@
 import random
 import ./color { Color }
 import ./grade { Grade }
-import ./inquiry { survey_steps_at_once }
 import ./par { Par, has_par }
 import ./puzzles
 import ./records { Records }
 import ./remainders
 import ./route { end_of, follow }
 import ./street { Lane, Street }
-import ./survey { Survey }
+import ./survey { Survey, survey_steps_at_once }
 
 // A street that takes more arrangements than this to settle is passed over, as another is quicker.
 const patience = 10_000

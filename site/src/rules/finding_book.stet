@@ -1,6 +1,7 @@
 // The findings that have been made, each kept with its street and its color.
 import ./color { Color }
 import ./inquiry { Finding }
+import ./promised
 import ./street { Street }
 
 // `is_last` says that the further search has had its turn.
@@ -8,7 +9,9 @@ data Entry { finding: Finding, is_last: Bool }
 
 pub type FindingBook { entries: Map<(Street, Color), Entry> = Map() }
   claim every key, entry in @entries { entry.finding.is_true_of(key.0, key.1) }
-  claim every key, entry in @entries { not entry.is_last or entry.finding.looked_far_enough(key.0) }
+  claim every key, entry in @entries {
+    not entry.is_last or entry.finding.surveyed_enough(key.0, promised.deep_size)
+  }
 
 pub fn FindingBook.new() -> FindingBook { FindingBook {} }
 
@@ -21,7 +24,7 @@ pub fn FindingBook.get(self, street: Street, color: Color) -> Finding? {
 // Whether the workshop has said its last word on a color.
 pub fn FindingBook.is_final(self, street: Street, color: Color) -> Bool {
   claim if result {
-    @get(street, color) is some(finding) and finding.looked_far_enough(street)
+    @get(street, color) is some(finding) and finding.surveyed_enough(street, promised.deep_size)
   }
 
   claim if @get(street, color) is some(finding) and finding.fewest() is none { result }
@@ -39,7 +42,7 @@ pub fn FindingBook.remember(
   is_last: Bool = false,
 ) {
   proved require finding.is_true_of(street, color)
-  proved require not is_last or finding.looked_far_enough(street)
+  proved require not is_last or finding.surveyed_enough(street, promised.deep_size)
   claim match old @get(street, color) {
     none => @get(street, color) == finding
     some(earlier) => @get(street, color) is some(known)

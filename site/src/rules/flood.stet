@@ -6,6 +6,9 @@ import ./arrangements {
 import ./route { AnyRoute, end_of, is_lost }
 import ./street { Street }
 
+// This many steps of a flood take about a frame.
+pub const flood_steps_at_once = 500
+
 pub type Step = found_a_win | exhausted | unfinished
 
 pub type Flood {

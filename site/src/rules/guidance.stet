@@ -1,9 +1,9 @@
 // What Hint tells the player of a game: the way on from where it stands, or else the way back.
 import ./advice { Advice }
-import ./arrangements { is_vast }
 import ./color { Color }
 import ./game { Game }
 import ./hint_book { HintBook }
+import ./promised { is_vast }
 import ./remainders
 import ./route { is_lost, solves }
 import ./route_lemmas { a_dead_end_lasts }

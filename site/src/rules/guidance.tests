@@ -1,6 +1,7 @@
 import random
 import ./advice { Report }
 import ./helpers { brink_of, examine }
+import ./limits { deep_limit }
 import ./model
 import ./samples { played, street_of }
 
@@ -9,7 +10,7 @@ fn search(edit book: HintBook, game: Game) -> Int {
   var searches = 0
   while guide(book, game) is :looking(street, _) {
     if book.needs_sweep(street) {
-      book.learn_brink(game, brink_of(game, 250_000))
+      book.learn_brink(game, brink_of(game, deep_limit))
     } else {
       reports = Color.all.map(color => Report { color, finding: examine(street, color) })
       book.remember(street, advice.advise(reports))

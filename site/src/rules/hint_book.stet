@@ -4,13 +4,12 @@
 // another, and someone who followed every hint might be led in circles. But unless that route is
 // the shortest, the street is still searched, since a far shorter one may have come within reach.
 import ./advice { Advice }
-import ./arrangements {
-  an_earlier_street_is_as_vast, is_far_from_a_win, is_vast, near_arrangements_follow,
-}
+import ./arrangements { an_earlier_street_leads_to_as_many, near_arrangements_follow }
 import ./color { Color }
 import ./game { Game }
 import ./inquiry { Finding }
 import ./par { Par }
+import ./promised { is_far_from_a_win, is_vast }
 import ./remainders
 import ./route { has_no_win_under, is_lost, solves }
 import ./route_lemmas { a_move_gains_one_at_most, first_move_leaves_the_rest }
@@ -118,7 +117,7 @@ pub fn HintBook.learn(edit self, start: Street, color: Color, finding: Finding) 
 // Takes the route behind a par, which needs no search of its own to be called the shortest. Or
 // takes the news that there's no route, or that it's undecided, either of which saves a sweep.
 pub fn HintBook.learn_par(edit self, start: Street, par: Par) {
-  proved require par.is_true_of(start) and par.looked_far_enough(start)
+  proved require par.is_true_of(start) and par.surveyed_enough(start, promised.deep_size)
   claim if par.moves() is some(moves) {
     @get(start) is some(:follow(_, route, true)) and route.size == moves
   }
@@ -129,14 +128,14 @@ pub fn HintBook.learn_par(edit self, start: Street, par: Par) {
   if par is :known(color, route) { @remember_route(start, color, route, true) }
   if par is :ran_out(_) { @hints[start] = :ran_out }
   if par is :undecided(fewest) {
-    proof near_arrangements_follow(start, 250_000, fewest)
+    proof near_arrangements_follow(start, promised.deep_size, fewest)
     @vast.add(start)
   }
 }
 
 // Takes what a sweep of this game found.
 pub fn HintBook.learn_brink(edit self, game: Game, brink: Brink) {
-  proved require brink.is_true_of(game, 250_000)
+  proved require brink.is_true_of(game, promised.deep_size)
   claim keeps_promises(old @hints, @hints)
 
   streets = game.streets()
@@ -149,7 +148,7 @@ pub fn HintBook.learn_brink(edit self, game: Game, brink: Brink) {
     :winnable(done, color, route) => @remember_route(streets[done], color, route, true)
     // At least as much follows from each earlier street, so those need no sweep of their own.
     :undecided(done) => for earlier in 0..=done {
-      proof an_earlier_street_is_as_vast(game, earlier, done)
+      proof an_earlier_street_leads_to_as_many(game, earlier, done, promised.deep_size)
       @vast.add(streets[earlier])
     }
     :all_lost => {}

@@ -2,11 +2,12 @@
 // that the page can go on drawing.
 import ./arrangements { has_arrangements_in_all, has_arrangements_within }
 import ./color { Color }
+import ./limits { Limits }
 import ./remainders
 import ./route { has_no_route, has_no_route_under, solves }
 import ./scout { Scout, after_steps, finds_nothing }
 import ./street { Street }
-import ./survey { Survey, nothing_is_nearer }
+import ./survey { Survey, nothing_is_nearer, survey_steps_at_once }
 
 pub type Finding =
   // The remainders prove it, and nothing else earns this word.
@@ -33,15 +34,23 @@ pub spec fn Finding.is_true_of(self, street: Street, color: Color) -> Bool {
   }
 }
 
-// The survey gives up only once it has seen its fill of arrangements, all within `fewest` moves. So
-// that figure isn't needlessly low either. And the scout gives up only when it can go no further.
-pub spec fn Finding.took_full_effort(self, street: Street, color: Color, limits: Limits) -> Bool {
-  match self {
-    :reachable(_, fewest) => has_arrangements_within(street, limits.survey_size, fewest)
-    :undecided(fewest) => has_arrangements_within(street, limits.survey_size, fewest)
-      and finds_nothing(street, color, limits.scout_width, limits.scout_depth)
-    :impossible | :shortest(_) | :ran_out(_) => true
-  }
+// Whether it's settled, or the survey gave up only after `count` arrangements, all within the "at
+// least" figure. So that figure isn't needlessly low either.
+pub spec fn Finding.surveyed_enough(self, street: Street, count: Int) -> Bool {
+  if @fewest() is some(fewest) { has_arrangements_within(street, count, fewest) }
+}
+
+// The same, and where there's no route to show, the scout went as far as it could too.
+pub spec fn Finding.surveyed_and_scouted_enough(
+  self,
+  street: Street,
+  color: Color,
+  limits: Limits,
+) -> Bool {
+  @surveyed_enough(street, limits.survey_size)
+    and (if self is :undecided(_) {
+      finds_nothing(street, color, limits.scout_width, limits.scout_depth)
+    })
 }
 
 pub fn Finding.route(self) -> List<Int>? {
@@ -62,11 +71,6 @@ pub fn Finding.fewest(self) -> Int? {
     :reachable(_, fewest) | :undecided(fewest) => fewest
     else => none
   }
-}
-
-// Whether all is settled, or README.md's 250,000 arrangements are within the "at least" figure.
-pub spec fn Finding.looked_far_enough(self, street: Street) -> Bool {
-  if @fewest() is some(fewest) { has_arrangements_within(street, 250_000, fewest) }
 }
 
 // Whether the finding shows that no route to its color has fewer moves than this.
@@ -113,12 +117,6 @@ pub fn Finding.joined(self, later: Finding) -> Finding {
   if route.size <= fewest { :shortest(route) } else { :reachable(route, fewest) }
 }
 
-// The survey gives up once it has seen so many streets, and the scout once it's so many moves deep.
-pub data Limits { survey_size: Int = 40_000, scout_depth: Int = 80, scout_width: Size = 250 }
-
-// This many steps of a survey take about as long as one of a scout, which is about a frame.
-pub const survey_steps_at_once = 250
-
 type Stage = surveying(Survey) | scouting(Scout, fewest: Int) | finished(Finding)
 
 pub type Inquiry {
@@ -137,11 +135,11 @@ pub type Inquiry {
       and has_no_route_under(@street, @color, fewest)
       and has_arrangements_within(@street, @limits.survey_size, fewest)
       and identical(after_steps(@street, @color, @limits.scout_width, scout.depth), some(scout))
-    :finished(finding) =>
-      finding.is_true_of(@street, @color) and finding.took_full_effort(@street, @color, @limits)
+    :finished(finding) => finding.is_true_of(@street, @color)
+      and finding.surveyed_and_scouted_enough(@street, @color, @limits)
   }
 
-pub fn Inquiry.new(street: Street, color: Color, limits: Limits = Limits {}) -> Inquiry {
+pub fn Inquiry.new(street: Street, color: Color, limits: Limits) -> Inquiry {
   claim result.street == street and result.color == color and result.limits == limits
 
   stage: Stage = if remainders.rule_out(street, color) {
@@ -172,7 +170,9 @@ pub spec fn Inquiry.work_left(self) -> Int {
 pub fn Inquiry.work(edit self) -> Finding? {
   claim @street == old @street and @color == old @color and @limits == old @limits
   claim if result is some(finding) { finding.is_true_of(@street, @color) }
-  claim if result is some(finding) { finding.took_full_effort(@street, @color, @limits) }
+  claim if result is some(finding) {
+    finding.surveyed_and_scouted_enough(@street, @color, @limits)
+  }
 
   // So an inquiry always comes to a finding.
   claim terminates

@@ -1,4 +1,5 @@
 import ./helpers { examine }
+import ./limits { first_limits }
 import ./model
 import ./notation
 import ./route { follow }
@@ -16,20 +17,23 @@ test "a street that matches already needs no moves" {
 
 test "the scout finds a route that's beyond the survey" {
   street = street_of("Wr_r__-Wryr_b-W_brr_-Eyb_yb")
-  :reachable(route, fewest) =
-    examine(street, :blue, limits: Limits { survey_size: 100 }) else panic("no route was found")
+  :reachable(route, fewest) = examine(street, :blue, limits: Limits {
+    ..first_limits,
+    survey_size: 100,
+  }) else panic("no route was found")
+
   expect follow(street, route).is_all(:blue)
   expect fewest == 4
 }
 
 test "when both searches give up, the color is undecided" {
   street = street_of("Wr_r__-Wryr_b-W_brr_-Eyb_yb")
-  limits = Limits { survey_size: 100, scout_depth: 5 }
+  limits = Limits { ..first_limits, survey_size: 100, scout_depth: 5 }
   expect examine(street, :blue, limits: limits) == :undecided(4)
 }
 
 test "a scout with nowhere to go leaves the color undecided, and not run out" {
-  limits = Limits { survey_size: 2 }
+  limits = Limits { ..first_limits, survey_size: 2 }
   expect examine(street_of("Er__-E___-E_y_"), :blue, limits: limits) == :undecided(1)
 }
 
@@ -124,5 +128,6 @@ test "a route of 81 moves is out of reach, and the color is then undecided" {
   set_time_limit(2m)
   street = street_of("Ebybbb-Wyb__r-Wyryb_-E___b_")
   expect examine(street, :red) == :undecided(9)
-  expect examine(street, :red, limits: Limits { scout_depth: 81 }).route()?.size == 81
+  expect examine(street, :red, limits: Limits { ..first_limits, scout_depth: 81 }).route()?.size
+    == 81
 }

@@ -2,11 +2,10 @@
 // time, so that the page can go on drawing.
 import ./arrangements { has_arrangements_in_all, has_arrangements_within }
 import ./color { Color }
-import ./inquiry { survey_steps_at_once }
 import ./remainders
 import ./route { follow, has_no_route, has_no_win_under, solves }
 import ./street { Street }
-import ./survey { Survey, nothing_is_nearer }
+import ./survey { Survey, nothing_is_nearer, survey_steps_at_once }
 
 pub type Par =
   | known(color: Color, route: List<Int>)
@@ -32,14 +31,11 @@ pub spec fn Par.is_true_of(self, street: Street) -> Bool {
     }
 }
 
-// Whether it's settled, or so many arrangements are within its "at least" figure.
-pub spec fn Par.looked_at(self, street: Street, count: Int) -> Bool {
+// As for a Finding: whether it's settled, or the survey gave up only after `count` arrangements,
+// all within the "at least" figure.
+pub spec fn Par.surveyed_enough(self, street: Street, count: Int) -> Bool {
   if self is :undecided(fewest) { has_arrangements_within(street, count, fewest) }
 }
-
-// README.md's figure is apart from the limit that the code uses, so that cutting that breaks a
-// claim.
-pub spec fn Par.looked_far_enough(self, street: Street) -> Bool { @looked_at(street, 250_000) }
 
 // The par, if the search found it.
 pub fn Par.moves(self) -> Int? {
@@ -97,7 +93,7 @@ pub type ParSearch { pub readonly street: Street, pub readonly limit: Int, stage
     :surveying(survey) => survey.start == @street
       and survey.goal is :any_color
       and (any color: Color { not remainders.rule_out(@street, color) })
-    :finished(par) => par.is_true_of(@street) and par.looked_at(@street, @limit)
+    :finished(par) => par.is_true_of(@street) and par.surveyed_enough(@street, @limit)
   }
 
 pub fn ParSearch.new(street: Street, limit: Int) -> ParSearch {
@@ -128,7 +124,9 @@ pub spec fn ParSearch.work_left(self) -> Int {
 // Does a little more of the work, and returns the answer once there is one.
 pub fn ParSearch.work(edit self) -> Par? {
   claim @street == old @street and @limit == old @limit
-  claim if result is some(par) { par.is_true_of(@street) and par.looked_at(@street, @limit) }
+  claim if result is some(par) {
+    par.is_true_of(@street) and par.surveyed_enough(@street, @limit)
+  }
 
   // So a search always comes to an answer.
   claim terminates

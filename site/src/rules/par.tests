@@ -1,9 +1,10 @@
+import ./limits { deep_limit }
 import ./model
 import ./notation
 import ./puzzles
 import ./samples { Seed, sample_street, street_of }
 
-fn par_of(street: Street, limit: Int = 250_000) -> Par {
+fn par_of(street: Street, limit: Int = deep_limit) -> Par {
   var search = ParSearch(street, limit)
   loop {
     if search.work() is some(par) { return par }

@@ -5,6 +5,9 @@ import ./color { Color }
 import ./route { AnyRoute, Trail, end_of, has_no_route, has_no_route_under, solves }
 import ./street { Street }
 
+// This many steps of a survey take about as long as one of a scout, which is about a frame.
+pub const survey_steps_at_once = 250
+
 pub type Goal = one(Color) | any_color
 
 pub spec fn Goal.allows(self, color: Color) -> Bool { self is :any_color or self == :one(color) }

@@ -2,7 +2,7 @@
 // from a street follows from the one before it too, so one flood serves for the whole game.
 import ./arrangements { leads_to_at_least, near_arrangements_follow }
 import ./color { Color }
-import ./flood { Flood }
+import ./flood { Flood, flood_steps_at_once }
 import ./game { Game }
 import ./par { ParSearch }
 import ./route { has_no_win_under, is_lost, solves }
@@ -36,9 +36,6 @@ pub spec fn Brink.is_true_of(self, game: Game, limit: Int) -> Bool {
 spec fn is_lost_after(game: Game, done: Int) -> Bool {
   0 <= done <= game.moves.size + 1 and (done > game.moves.size or is_lost(game.street_after(done)))
 }
-
-// This many steps of a flood take about a frame.
-const flood_steps_at_once = 500
 
 // A flood keeps no routes, so once it has come on a win, a second search finds the way there.
 type Stage = flooding(Flood) | routing(ParSearch) | finished(Brink)

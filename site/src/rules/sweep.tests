@@ -1,5 +1,6 @@
 import random
 import ./helpers { brink_of }
+import ./limits { deep_limit }
 import ./model
 import ./notation
 import ./samples { Seed, sample_street }
@@ -14,7 +15,7 @@ test "a sweep agrees with the model, and gives up only where its limit's worth f
 
   codes = game.streets().map(street => notation.write(street))
   undos = model.fewest_undos(codes[0], game.moves)
-  for limit in [250_000, 1 + dice.below(100)] {
+  for limit in [deep_limit, 1 + dice.below(100)] {
     match brink_of(game, limit) {
       :all_lost => expect undos is none
       :winnable(done, color, route) => {
