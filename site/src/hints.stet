@@ -18,13 +18,17 @@ live is_asked = @asked_about == playing.game.street
 
 pub live hint = if @is_asked { guide(@known, playing.game) } else { none }
 
-live to_search = if @hint is some(:looking(street, _)) { street } else { none }
-live needs_sweep = @to_search is some(street) and @known.needs_sweep(street)
+live to_search: Street? = match @hint {
+  some(:looking(:street_in_play)) => playing.game.street
+  some(:looking(:earlier(street))) => street
+  else => none
+}
 
-pub live is_looking = @to_search is not none
+pub live is_looking = @hint is some(:looking(_))
 
 // Whether no route was found from the street in play, so that the hint is about the earlier ones.
-pub live looks_back = @hint is some(:undo(_, _) | :unwinnable | :undecided(_) | :looking(_, true))
+pub live looks_back =
+  @hint is some(:undo(_, _) | :unwinnable | :undecided(_) | :looking(:earlier(_) | :sweep))
 
 pub live advises_undo = @hint is some(:undo(_, _))
 
@@ -70,7 +74,7 @@ task forget_question {
 
 task answer {
   // Looking back can take many searches, which would slow the workshop's own.
-  run while not @needs_sweep and not (@looks_back and address.is_in_workshop)
+  run while not (@looks_back and address.is_in_workshop)
   restart on @to_search
 
   street = copy (@to_search else return)
@@ -79,7 +83,7 @@ task answer {
 }
 
 task sweep_back {
-  run while @needs_sweep and not address.is_in_workshop
+  run while @hint is some(:looking(:sweep)) and not address.is_in_workshop
   restart on playing.game
 
   game = copy playing.game

@@ -87,7 +87,7 @@ pub fn hint(advice: Guidance) -> Text {
     :undecided(true) => "Dead end. It's undecided whether an earlier position can be won."
     :undecided(false) =>
       "Undecided. The search gave up before it found a route, but there may be one."
-    :looking(_, _) => "Looking for a way…"
+    :looking(_) => "Looking for a way…"
   }
 }
 

@@ -2,7 +2,7 @@
 import ./advice { Advice }
 import ./color { Color }
 import ./game { Game }
-import ./hint_book { HintBook }
+import ./hint_book { HintBook, Status }
 import ./promised { is_vast }
 import ./remainders
 import ./route { is_lost, solves }
@@ -17,13 +17,20 @@ pub type Guidance =
   | unwinnable
   // No route was found from any of the game's streets, but the search gave up on its start.
   | undecided(is_dead_end: Bool)
-  // There's nothing to tell until this street has been searched, or the game swept. The look
-  // back begins once a search has found no route from the street in play.
-  | looking(street: Street, is_looking_back: Bool)
+  // There's nothing to tell until this is done.
+  | looking(Search)
+
+// The look back, which is either of the last two, begins once a search has found no route from the
+// street in play.
+pub type Search =
+  | street_in_play
+  | earlier(Street)
+  // A sweep of the whole game.
+  | sweep
 
 // Everything that a hint tells the player.
 pub spec fn Guidance.is_true_of(self, game: Game) -> Bool {
-  (self is :looking(_, _)
+  (self is :looking(_)
       or (self is :all_impossible)
         == (every color: Color { remainders.rule_out(game.street, color) }))
     and match self {
@@ -35,13 +42,13 @@ pub spec fn Guidance.is_true_of(self, game: Game) -> Bool {
         and (not is_dead_end or is_lost(game.street))
       :unwinnable => is_lost(game.street) and is_lost(game.start)
       :undecided(is_dead_end) => not is_dead_end or is_lost(game.street)
-      :looking(_, _) => true
+      :looking(_) => true
     }
 }
 
 // Whether there's no route from a street, or its search has given up without one.
 spec fn offers_no_route(book: HintBook, street: Street) -> Bool {
-  is_lost(street) or book.get(street) is some(:undecided)
+  is_lost(street) or book.status(street) is :ready(:undecided)
 }
 
 pub fn guide(book: HintBook, game: Game) -> Guidance {
@@ -51,7 +58,7 @@ pub fn guide(book: HintBook, game: Game) -> Guidance {
   claim result.is_true_of(game)
 
   // A route from the street in play is given as it is.
-  claim if book.get(game.street) is some(:follow(color, route, is_shortest)) {
+  claim if book.status(game.street) is :ready(:follow(color, route, is_shortest)) {
     result == :follow(color, route, is_shortest)
   } else {
     result is not :follow(_, _, _)
@@ -59,19 +66,19 @@ pub fn guide(book: HintBook, game: Game) -> Guidance {
 
   // So many presses of Undo lead to a hint with a route, and no fewer do.
   claim if result is :undo(moves, _) {
-    book.get(game.street_after(played - moves)) is some(:follow(_, _, _))
+    book.status(game.street_after(played - moves)) is :ready(:follow(_, _, _))
       and (every done in played - moves + 1..=played {
         offers_no_route(book, game.street_after(done))
       })
   }
 
   claim if result is :undecided(_) {
-    book.get(game.start) is some(:undecided)
+    book.status(game.start) is :ready(:undecided)
       and (every done in 0..=played { offers_no_route(book, game.street_after(done)) })
   }
 
   claim if result is :undo(_, false) | :undecided(false) {
-    book.get(game.street) is some(:undecided)
+    book.status(game.street) is :ready(:undecided)
   }
 
   // Whatever was asked before, nobody is left wondering about a street that's small enough to
@@ -79,22 +86,28 @@ pub fn guide(book: HintBook, game: Game) -> Guidance {
   claim if result is :undo(_, false) | :undecided(false) { is_vast(game.street) }
 
   // Only the game's own streets are searched, and none that has an answer.
-  claim if result is :looking(street, _) {
-    book.get(street) is none and (any done in 0..=played { street == game.street_after(done) })
+  claim match result {
+    :looking(:street_in_play) => book.status(game.street) is :needs_search
+    :looking(:earlier(street)) => book.status(street) is :needs_search
+      and (any done in 0..played { street == game.street_after(done) })
+    :looking(:sweep) => any done in 0..=played {
+      book.status(game.street_after(done)) is :needs_sweep
+    }
+    else => true
   }
 
-  match book.get(game.street) {
-    some(:follow(color, route, is_shortest)) => return :follow(color, route, is_shortest)
-    some(:all_impossible) => return :all_impossible
+  match book.status(game.street) {
+    :ready(:follow(color, route, is_shortest)) => return :follow(color, route, is_shortest)
+    :ready(:all_impossible) => return :all_impossible
     else => {}
   }
 
   streets = game.streets()
-  known = streets.map(it => book.get(it))
+  known = streets.map(it => book.status(it))
   prove streets[0] == game.start and streets[played] == game.street
 
   // All that follows a dead end is one too, and needs no search.
-  first_dead = known.find_where(it => it is some(:ran_out)) else known.size
+  first_dead = known.find_where(it => it is :ready(:ran_out)) else known.size
   is_dead_end = first_dead < known.size
   prove every done in first_dead..=played { is_lost(game.street_after(done)) } by {
     a_dead_end_lasts(game, first_dead, done)
@@ -110,10 +123,11 @@ pub fn guide(book: HintBook, game: Game) -> Guidance {
 
   for done in reverse 0..first_dead {
     moves = game.moves.size - done
-    if known[done] is some(:follow(_, _, _)) { return :undo(moves, is_dead_end) }
-    if known[done] is none {
+    if known[done] is :ready(:follow(_, _, _)) { return :undo(moves, is_dead_end) }
+    if known[done] is not :ready(_) {
       next = if done + 1 == first_dead { leap_back(known, done) } else { done }
-      return :looking(streets[next], moves > 0 or book.needs_sweep(game.street))
+      if known[next] is :needs_sweep { return :looking(:sweep) }
+      return :looking(if moves == 0 { :street_in_play } else { :earlier(streets[next]) })
     }
   }
 
@@ -122,11 +136,11 @@ pub fn guide(book: HintBook, game: Game) -> Guidance {
 
 // Which street to search, when all after `last` are dead ends. The leaps double, and then halve
 // what's left, so a long dead end takes few searches, and a short one takes none far behind it.
-fn leap_back(known: [Advice?], last: Int) -> Int {
-  require 0 <= last < known.size, known[last] is none
-  claim 0 <= result <= last and known[result] is none
+fn leap_back(known: [Status], last: Int) -> Int {
+  require 0 <= last < known.size, known[last] is not :ready(_)
+  claim 0 <= result <= last and known[result] is not :ready(_)
 
-  first = (known[..last].find_last_where(it => it is not none) else -1) + 1
+  first = (known[..last].find_last_where(it => it is :ready(_)) else -1) + 1
   dead_ends = known.size - 1 - last
   last - min(max(0, dead_ends - 1), (last - first) / 2)
 }
@@ -135,7 +149,7 @@ fn leap_back(known: [Advice?], last: Int) -> Int {
 pub fn knows_a_win(book: HintBook, game: Game) -> Bool {
   claim if result { not is_lost(game.start) }
   claim every done in 0..=game.moves.size {
-    if book.get(game.street_after(done)) is some(:follow(_, _, _)) { result }
+    if book.status(game.street_after(done)) is :ready(:follow(_, _, _)) { result }
   }
 
   prove every done in 0..=game.moves.size {

@@ -5,15 +5,19 @@ import ./limits { deep_limit }
 import ./model
 import ./samples { played, street_of }
 
+fn search_from(edit book: HintBook, street: Street) {
+  reports = Color.all.map(color => Report { color, finding: examine(street, color) })
+  book.remember(street, advice.advise(reports))
+}
+
 // Makes each search that the guide asks for, as the page does, and returns how many there were.
 fn search(edit book: HintBook, game: Game) -> Int {
   var searches = 0
-  while guide(book, game) is :looking(street, _) {
-    if book.needs_sweep(street) {
-      book.learn_brink(game, brink_of(game, deep_limit))
-    } else {
-      reports = Color.all.map(color => Report { color, finding: examine(street, color) })
-      book.remember(street, advice.advise(reports))
+  while guide(book, game) is :looking(next) {
+    match next {
+      :street_in_play => search_from(edit book, game.street)
+      :earlier(street) => search_from(edit book, street)
+      :sweep => book.learn_brink(game, brink_of(game, deep_limit))
     }
 
     searches += 1

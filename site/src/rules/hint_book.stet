@@ -16,67 +16,83 @@ import ./route_lemmas { a_move_gains_one_at_most, first_move_leaves_the_rest }
 import ./street { Street }
 import ./sweep { Brink }
 
-pub type HintBook {
-  hints: Map<Street, Advice> = Map(),
-  searched_in_vain: Set<Street> = Set(),
-  vast: Set<Street> = Set(),
+// All that's known of one street.
+data Entry {
+  // It comes from the street's own search, or from another's whose route runs through it.
+  advice: Advice? = none,
+  // Its own first search has failed to settle the shortest route.
+  is_searched_in_vain: Bool = false,
+  // It leads to too many arrangements for a sweep to settle it.
+  is_too_vast: Bool = false,
 }
+
+// A street's hint, or else what that's waiting for. A sweep is for a street on which the first
+// search has given up without a route.
+pub type Status = ready(Advice) | needs_search | needs_sweep
+
+pub type HintBook { entries: Map<Street, Entry> = Map() }
   // A hint is true of the street that it's kept with.
-  claim every street, hint in @hints { hint.is_true_of(street) }
+  claim every street, entry in @entries {
+    if entry.advice is some(hint) { hint.is_true_of(street) }
+  }
   // Taking a hint leads to one with fewer moves. So hints never go in circles, and the player who
   // takes them all wins in no more moves than the first one promised.
-  claim every street, hint in @hints {
-    if hint is :follow(_, route, _) and route.first() is some(lane) {
-      street.has_lane(lane) and wins_within(@hints.get(street.advanced(lane)), route.size - 1)
+  claim every street, entry in @entries {
+    if entry.advice is some(:follow(_, route, _)) and route.first() is some(lane) {
+      street.has_lane(lane)
+        and wins_within(@entries.get(street.advanced(lane))?.advice, route.size - 1)
     }
   }
-  // These are the streets from which a search has already failed to settle the shortest route.
-  claim every street in @searched_in_vain { is_far_from_a_win(street) }
-  claim every street, hint in @hints { hint is not :undecided or @searched_in_vain.has(street) }
-  // And these lead to too many arrangements for a sweep to settle them.
-  claim every street in @vast { is_vast(street) }
+  // Neither search is given up on too soon.
+  claim every street, entry in @entries {
+    not entry.is_searched_in_vain or is_far_from_a_win(street)
+  }
+  claim every street, entry in @entries { not entry.is_too_vast or is_vast(street) }
+  claim every _, entry in @entries {
+    entry.advice is not some(:undecided) or entry.is_searched_in_vain
+  }
 
 pub spec fn wins_within(hint: Advice?, moves: Int) -> Bool {
   hint is some(:follow(_, route, _)) and route.size <= moves
 }
 
 // Whether each street that had a route still has one, which is no longer.
-spec fn keeps_promises(before: Map<Street, Advice>, after: Map<Street, Advice>) -> Bool {
-  every street, hint in before {
-    if hint is :follow(_, route, _) { wins_within(after.get(street), route.size) }
+spec fn keeps_promises(before: Map<Street, Entry>, after: Map<Street, Entry>) -> Bool {
+  every street, entry in before {
+    if entry.advice is some(:follow(_, route, _)) {
+      wins_within(after.get(street)?.advice, route.size)
+    }
   }
 }
 
 pub fn HintBook.new() -> HintBook { HintBook {} }
 
-// It's none if the street still has to be searched, or swept.
-pub fn HintBook.get(self, street: Street) -> Advice? {
-  claim if result is some(hint) { hint.is_true_of(street) and hint == @hints.get(street) }
+// The best that's known of a street, which may not be ready to give as a hint.
+spec fn HintBook.advice(self, street: Street) -> Advice? { @entries.get(street)?.advice }
+
+pub fn HintBook.status(self, street: Street) -> Status {
+  claim if result is :ready(hint) { hint.is_true_of(street) and hint == @advice(street) }
 
   // Whatever was asked before, nobody is sent past a win that's within the exact search's reach.
-  claim if result is some(:follow(_, route, _)) {
+  claim if result is :ready(:follow(_, route, _)) {
     has_no_win_under(street, route.size) or is_far_from_a_win(street)
   }
 
-  claim if result is some(:follow(_, _, false) | :undecided) { is_far_from_a_win(street) }
-  claim if result is some(:undecided) { is_vast(street) }
+  claim if result is :ready(:follow(_, _, false) | :undecided) { is_far_from_a_win(street) }
+  claim if result is :ready(:undecided) { is_vast(street) }
 
-  hint = try @hints.get(street)
-  if @needs_sweep(street) { return none }
-  if hint.is_final() or @searched_in_vain.has(street) { hint } else { none }
-}
-
-// Whether the search gave up on the street without a route, though a sweep might settle it.
-pub fn HintBook.needs_sweep(self, street: Street) -> Bool {
-  @hints.get(street) is some(:undecided) and not @vast.has(street)
+  entry = @entries.get(street) else return :needs_search
+  hint = entry.advice else return :needs_search
+  if hint is :undecided and not entry.is_too_vast { return :needs_sweep }
+  if hint.is_final() or entry.is_searched_in_vain { :ready(hint) } else { :needs_search }
 }
 
 // Whether a route from the street is known, even if a hint would still look for a shorter one.
 pub fn HintBook.has_route(self, street: Street) -> Bool {
   claim if result { not is_lost(street) }
-  claim if @get(street) is some(:follow(_, _, _)) { result }
+  claim if @status(street) is :ready(:follow(_, _, _)) { result }
 
-  @hints.get(street) is some(:follow(_, _, _))
+  @entries.get(street) is some(entry) and entry.advice is some(:follow(_, _, _))
 }
 
 // Takes the answer of a search from this street.
@@ -84,32 +100,33 @@ pub fn HintBook.remember(edit self, start: Street, answer: Advice) {
   proved require answer.is_true_of(start)
   proved require answer.is_final() or is_far_from_a_win(start)
   claim match answer {
-    :follow(_, route, _) => wins_within(@get(start), route.size)
+    :follow(_, route, _) => @status(start) is :ready(hint) and wins_within(hint, route.size)
     else => {
-      kept = old @hints.get(start) else answer
-      if kept is :undecided and not @vast.has(start) {
-        @needs_sweep(start)
+      kept = old @advice(start) else answer
+      if kept is :undecided and @entries.get(start)?.is_too_vast != true {
+        @status(start) is :needs_sweep
       } else {
-        @get(start) == kept
+        @status(start) == :ready(kept)
       }
     }
   }
 
-  claim keeps_promises(old @hints, @hints)
+  claim keeps_promises(old @entries, @entries)
 
-  if not answer.is_final() { @searched_in_vain.add(start) }
   if answer is :follow(color, route, is_shortest) {
     @remember_route(start, color, route, is_shortest)
-  } else if not @hints.has(start) {
-    @hints[start] = answer
   }
+
+  edit entry = @entries.get_or_insert(start, Entry {})
+  if not answer.is_final() { entry.is_searched_in_vain = true }
+  if entry.advice is none { entry.advice = answer }
 }
 
 // Takes what was found for one color alone, which gives a hint a route to fall back on.
 pub fn HintBook.learn(edit self, start: Street, color: Color, finding: Finding) {
   proved require finding.is_true_of(start, color)
-  claim if finding.route() is some(route) { wins_within(@hints.get(start), route.size) }
-  claim keeps_promises(old @hints, @hints)
+  claim if finding.route() is some(route) { wins_within(@advice(start), route.size) }
+  claim keeps_promises(old @entries, @entries)
 
   if finding.route() is some(route) { @remember_route(start, color, route, false) }
 }
@@ -119,29 +136,29 @@ pub fn HintBook.learn(edit self, start: Street, color: Color, finding: Finding) 
 pub fn HintBook.learn_par(edit self, start: Street, par: Par) {
   proved require par.is_true_of(start) and par.surveyed_enough(start, promised.deep_size)
   claim if par.moves() is some(moves) {
-    @get(start) is some(:follow(_, route, true)) and route.size == moves
+    @status(start) is :ready(:follow(_, route, true)) and route.size == moves
   }
 
-  claim if par is :ran_out(_) { @get(start) is some(:ran_out) }
-  claim keeps_promises(old @hints, @hints)
+  claim if par is :ran_out(_) { @status(start) is :ready(:ran_out) }
+  claim keeps_promises(old @entries, @entries)
 
   if par is :known(color, route) { @remember_route(start, color, route, true) }
-  if par is :ran_out(_) { @hints[start] = :ran_out }
+  if par is :ran_out(_) { @entries.get_or_insert(start, Entry {}).advice = :ran_out }
   if par is :undecided(fewest) {
     proof near_arrangements_follow(start, promised.deep_size, fewest)
-    @vast.add(start)
+    @entries.get_or_insert(start, Entry {}).is_too_vast = true
   }
 }
 
 // Takes what a sweep of this game found.
 pub fn HintBook.learn_brink(edit self, game: Game, brink: Brink) {
   proved require brink.is_true_of(game, promised.deep_size)
-  claim keeps_promises(old @hints, @hints)
+  claim keeps_promises(old @entries, @entries)
 
   streets = game.streets()
   if streets.get(brink.first_dead()) is some(dead)
       and Color.all.any(color => not remainders.rule_out(dead, color)) {
-    @hints[dead] = :ran_out
+    @entries.get_or_insert(dead, Entry {}).advice = :ran_out
   }
 
   match brink {
@@ -149,7 +166,7 @@ pub fn HintBook.learn_brink(edit self, game: Game, brink: Brink) {
     // At least as much follows from each earlier street, so those need no sweep of their own.
     :undecided(done) => for earlier in 0..=done {
       proof an_earlier_street_leads_to_as_many(game, earlier, done, promised.deep_size)
-      @vast.add(streets[earlier])
+      @entries.get_or_insert(streets[earlier], Entry {}).is_too_vast = true
     }
     :all_lost => {}
   }
@@ -165,9 +182,9 @@ fn HintBook.remember_route(
 ) {
   proved require solves(street, route, color)
   proved require not is_shortest or has_no_win_under(street, route.size)
-  claim wins_within(@hints.get(street), route.size)
-  claim if is_shortest { @hints.get(street) is some(:follow(_, _, true)) }
-  claim keeps_promises(old @hints, @hints)
+  claim wins_within(@advice(street), route.size)
+  claim if is_shortest { @advice(street) is some(:follow(_, _, true)) }
+  claim keeps_promises(old @entries, @entries)
 
   if route.first() is some(lane) {
     proof first_move_leaves_the_rest(street, route)
@@ -178,12 +195,11 @@ fn HintBook.remember_route(
     @remember_route(street.advanced(lane), color, route[1..], is_shortest)
   }
 
-  if not is_shortest
-      and @hints.get(street) is some(:follow(_, known, _))
-      and known.size <= route.size {
+  proof remainders.a_route_keeps_the_ruling(street, route, color)
+  edit entry = @entries.get_or_insert(street, Entry {})
+  if not is_shortest and entry.advice is some(:follow(_, known, _)) and known.size <= route.size {
     return
   }
 
-  proof remainders.a_route_keeps_the_ruling(street, route, color)
-  @hints[street] = :follow(color, route, is_shortest)
+  entry.advice = :follow(color, route, is_shortest)
 }
