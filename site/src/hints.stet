@@ -24,11 +24,13 @@ live to_search: Street? = match @hint {
   else => none
 }
 
-pub live is_looking = @hint is some(:looking(_))
+// Whether the player is waiting for a search of any kind.
+pub live is_searching = @hint is some(:looking(_))
 
 // Whether no route was found from the street in play, so that the hint is about the earlier ones.
-pub live looks_back =
-  @hint is some(:undo(_, _) | :unwinnable | :undecided(_) | :looking(:earlier(_) | :sweep))
+// It may have its answer, or still be searching.
+pub live is_about_way_back = @hint
+  is some(:undo(_, _) | :unwinnable | :undecided(_) | :looking(:earlier(_) | :sweep))
 
 pub live advises_undo = @hint is some(:undo(_, _))
 
@@ -50,7 +52,7 @@ pub fn follow_game() { @asked_about = playing.game.street }
 
 // The way back depends on the moves, so it goes even if the umbrellas stand as they did.
 pub fn forget_way_back() {
-  if @looks_back or @is_looking { @asked_about = none }
+  if @is_about_way_back or @is_searching { @asked_about = none }
 }
 
 // A search from partway along a route may not find the rest, so hints keep the workshop's routes.
@@ -72,9 +74,9 @@ task forget_question {
   if not @is_asked { @asked_about = none }
 }
 
-task answer {
+task search {
   // Looking back can take many searches, which would slow the workshop's own.
-  run while not (@looks_back and address.is_in_workshop)
+  run while not (@is_about_way_back and address.is_in_workshop)
   restart on @to_search
 
   street = copy (@to_search else return)

@@ -62,7 +62,7 @@ task work_out {
   var search = ParSearch(street, deep_limit)
   loop {
     // The player is waiting for a hint and not for this, so a hint's search goes first.
-    if not hints.is_looking and search.work() is some(par) { return learn(street, par) }
+    if not hints.is_searching and search.work() is some(par) { return learn(street, par) }
     await sleep(1ms)
   }
 }

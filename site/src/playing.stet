@@ -114,7 +114,10 @@ fn make_move(lane: Int, is_watched: Bool = false) {
 
 pub fn undo() {
   play_out.stop()
-  keeps_hint = hints.looks_back
+
+  // A hint about the way back goes along with an Undo. This has to be read first, since there's no
+  // hint once the game has left the street that was asked about.
+  keeps_hint = hints.is_about_way_back
   lane = @game.undo() else return
   if keeps_hint { hints.follow_game() }
   @stride = Stride { before: @game.street, lane, started: Clock.monotonic(), is_undo: true }

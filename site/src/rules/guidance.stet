@@ -97,41 +97,61 @@ pub fn guide(book: HintBook, game: Game) -> Guidance {
   }
 
   match book.status(game.street) {
-    :ready(:follow(color, route, is_shortest)) => return :follow(color, route, is_shortest)
-    :ready(:all_impossible) => return :all_impossible
-    else => {}
+    :ready(:follow(color, route, is_shortest)) => :follow(color, route, is_shortest)
+    :ready(:all_impossible) => :all_impossible
+    else => way_back(book, game)
   }
+}
 
+// Goes back from the street in play, to the first that has a route or has no answer yet.
+fn way_back(book: HintBook, game: Game) -> Guidance {
   streets = game.streets()
   known = streets.map(it => book.status(it))
-  prove streets[0] == game.start and streets[played] == game.street
+  prove streets[0] == game.start and streets[game.moves.size] == game.street
 
-  // All that follows a dead end is one too, and needs no search.
-  first_dead = known.find_where(it => it is :ready(:ran_out)) else known.size
+  first_dead = first_dead_end(game, known)
   is_dead_end = first_dead < known.size
-  prove every done in first_dead..=played { is_lost(game.street_after(done)) } by {
-    a_dead_end_lasts(game, first_dead, done)
-  }
-
-  if is_dead_end {
-    prove every color: Color {
-      remainders.rule_out(game.street, color) == remainders.rule_out(streets[first_dead], color)
-    } by {
-      remainders.a_route_keeps_the_ruling(game.start, game.moves[..first_dead], color)
-    }
-  }
-
   for done in reverse 0..first_dead {
-    moves = game.moves.size - done
-    if known[done] is :ready(:follow(_, _, _)) { return :undo(moves, is_dead_end) }
-    if known[done] is not :ready(_) {
-      next = if done + 1 == first_dead { leap_back(known, done) } else { done }
-      if known[next] is :needs_sweep { return :looking(:sweep) }
-      return :looking(if moves == 0 { :street_in_play } else { :earlier(streets[next]) })
+    match known[done] {
+      :ready(:follow(_, _, _)) => return :undo(game.moves.size - done, is_dead_end)
+      :ready(_) => {}
+      else => return :looking(next_search(streets, known, done, first_dead))
     }
   }
 
   if first_dead == 0 { :unwinnable } else { :undecided(is_dead_end) }
+}
+
+// In these three, `known` has the status of each of the game's streets, from its start.
+
+// How many moves led to the first known dead end, or else one more than were played. All that
+// follows a dead end is one too, and needs no search.
+fn first_dead_end(game: Game, known: [Status]) -> Int {
+  proved require known.size == game.moves.size + 1
+  proved require every done in 0..known.size {
+    if known[done] is :ready(hint) { hint.is_true_of(game.street_after(done)) }
+  }
+
+  first_dead = known.find_where(it => it is :ready(:ran_out)) else return known.size
+  prove every done in first_dead..known.size { is_lost(game.street_after(done)) } by {
+    a_dead_end_lasts(game, first_dead, done)
+  }
+
+  prove every color: Color {
+    remainders.rule_out(game.street, color)
+      == remainders.rule_out(game.street_after(first_dead), color)
+  } by {
+    remainders.a_route_keeps_the_ruling(game.start, game.moves[..first_dead], color)
+  }
+
+  first_dead
+}
+
+// What to do next, when the street after `last` moves is the latest that has no answer.
+fn next_search(streets: [Street], known: [Status], last: Int, first_dead: Int) -> Search {
+  next = if last + 1 == first_dead { leap_back(known, last) } else { last }
+  if known[next] is :needs_sweep { return :sweep }
+  if next == streets.size - 1 { :street_in_play } else { :earlier(streets[next]) }
 }
 
 // Which street to search, when all after `last` are dead ends. The leaps double, and then halve
