@@ -12,31 +12,34 @@ import ./rules/street { Street }
 
 const watched_move_time = 1.3s
 
-// This is chosen once, and outlasts a reload, so that the page doesn't move on by itself when the
-// puzzle is solved.
-var first_puzzle = kept_game.first_puzzle_before_reload() else progress.first_unsolved()
+// What the tab had kept when the page loaded.
+var restored = kept_game.load()
 
-pub var level = first_level()
-pub var game = first_game(@level)
+// The puzzle for an address that names no street. It's chosen once, and outlasts a reload, so that
+// the page doesn't move on by itself when the puzzle is solved.
+var default_puzzle = @restored.default_puzzle else progress.first_unsolved()
+
+pub var level = level_at_loading()
+pub var game = game_at_loading(@level)
 
 // A move counts at once, and the picture catches up. So no press is lost to an animation.
 pub var stride: Stride? = none
 
 fn addressed_level() -> Level {
-  if address.place is :playing(named) { named } else { :puzzle(@first_puzzle) }
+  if address.place is :playing(named) { named } else { :puzzle(@default_puzzle) }
 }
 
 // The workshop's address names no street, so the game that was waiting behind it goes on waiting.
-fn first_level() -> Level {
-  if address.is_in_workshop and kept_game.load() is some((kept, _)) {
+fn level_at_loading() -> Level {
+  if address.is_in_workshop and @restored.play is some((kept, _)) {
     kept
   } else {
     addressed_level()
   }
 }
 
-fn first_game(opened: Level) -> Game {
-  if kept_game.load() is some((kept, attempt)) and kept == opened {
+fn game_at_loading(opened: Level) -> Game {
+  if @restored.play is some((kept, attempt)) and kept == opened {
     attempt
   } else {
     Game(opened.street())
@@ -47,7 +50,7 @@ task keep_game {
   restart on @level, @game, router.url
 
   loop {
-    kept_game.save(@level, @game, @first_puzzle)
+    kept_game.save(@level, @game, @default_puzzle)
 
     // Back can wake this page as it was, after a later one in the tab has saved its own game.
     await Window.wait_for(["pageshow"])
