@@ -50,17 +50,37 @@ pub fn shuffle() { revise(layout.shuffled(@draft, u32(Random.below(1 << 30)))) }
 
 // Makes a street the draft, and sets aside the one that was there, unless nobody has touched it.
 // Returns false if a saved street has to stay, since there's no room for it.
+//
+// Two drafts are at stake: the one in storage, and the one that this tab shows. They differ if the
+// tab's last edit couldn't be saved, or if it hasn't yet heard of another tab's.
 pub fn switch_to(street: Street) -> ignorable Bool {
   if street == @draft { return true }
-  if stored<Text>(draft_key) is some(code) and not shelve_for_good(code) {
+  if not set_aside_stored_draft() {
     toasts.show("There's no room to set your street aside, so it was kept.", kind: :warning)
     return false
   }
 
-  // This differs from what's stored if its last edit couldn't be saved.
-  if @saved_code.found is some(code) { shelve(code) }
+  set_aside_shown_draft()
   revise(street)
   true
+}
+
+// Returns whether it can be brought back even after a reload, or there's none to lose.
+fn set_aside_stored_draft() -> Bool {
+  code = stored<Text>(draft_key) else return true
+
+  // Without this trial, the shelf would show a street that it had failed to save.
+  if Storage.set(:local, "room_test", json.encode(Shelf { codes: [code] })) {
+    _ = Storage.set(:local, "room_test", none)
+    shelve(code)
+  }
+
+  stored<Shelf>(shelf_key) is some(kept) and kept.codes.has(code)
+}
+
+// One that was never saved gives way even if there's no room for it, and a reload then loses it.
+fn set_aside_shown_draft() {
+  if @saved_code.found is some(code) { shelve(code) }
 }
 
 // Takes a street to the workshop.
@@ -75,17 +95,6 @@ fn stored<T: Json + Copy + Owned>(key: Str) -> T? {
 
 fn shelve(code: Text) {
   @shelf.change(it => if not it.codes.has(code) { it.codes.push(code) })
-}
-
-// Returns whether the street can be brought back, even after a reload.
-fn shelve_for_good(code: Text) -> Bool {
-  // Without this trial, the shelf would show a street that it had failed to save.
-  if Storage.set(:local, "room_test", json.encode(Shelf { codes: [code] })) {
-    _ = Storage.set(:local, "room_test", none)
-    shelve(code)
-  }
-
-  stored<Shelf>(shelf_key) is some(kept) and kept.codes.has(code)
 }
 
 fn revise(next: Street) {
