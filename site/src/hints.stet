@@ -36,7 +36,8 @@ pub live advises_undo = @hint is some(:undo(_, _))
 
 pub live hinted_lane = if @hint is some(:follow(_, route, _)) { route.first() } else { none }
 
-pub live has_route = knows_a_win(@known, playing.game)
+// Whether a route is known from any position of the game, and not just the one in play.
+pub live has_route_anywhere = knows_a_win(@known, playing.game)
 
 pub fn ask() {
   playing.stop_watching()

@@ -4,13 +4,13 @@ import ./address
 import ./avenue { Avenue }
 import ./drafting
 import ./hints
+import ./known_wins
 import ./lane_sign
 import ./ledger { Ledger }
 import ./new_street { NewStreet }
 import ./paint/scene { Scene }
 import ./pars
 import ./playing
-import ./progress
 import ./puzzle_list { PuzzleList }
 import ./rules/street { Lane }
 import ./streets_won { StreetsWon }
@@ -102,7 +102,7 @@ view Toolbar() {
     <dl class="score">
       <div><dt>"Moves"</dt><dd>"{playing.game.moves.size}"</dd></div>
       if pars.moves is some(par) { <div><dt>"Par"</dt><dd>"{par}"</dd></div> }
-      if progress.best(playing.game.start) is some(best) {
+      if playing.best is some(best) {
         <div><dt>"Best"</dt><dd>"{best}"</dd></div>
       }
     </dl>
@@ -120,6 +120,19 @@ view Toolbar() {
   </div>
 }
 
+live par_sentence = wording.par(pars.answer, playing.best, known_wins.is_winnable)
+
+// The page never doubts a street while it shows a win, or a way to one.
+tested claim if playing.best is not none
+    or playing.game.is_won()
+    or hints.hinted_lane is not none
+    or hints.advises_undo {
+  not @par_sentence.contains("may have no answer")
+}
+
+// Nor does it leave par undecided beside a best that it says can't be beaten.
+tested claim if playing.best is some(best) { not @par_sentence.contains("at least {best} ") }
+
 view Briefing() {
   <section class="briefing">
     if playing.level.as_puzzle() is some(puzzle) {
@@ -128,7 +141,7 @@ view Briefing() {
     } else {
       <h2>"A Side Street"</h2>
       <p>"Press a lane to walk it one step, and try to make every umbrella match."</p>
-      <p class="par" role="status">{pars.sentence}</p>
+      <p class="par" role="status">{@par_sentence}</p>
       <button class="link" on.click={drafting.adopt(playing.game.start)}>
         "Examine or change it"
       </button>

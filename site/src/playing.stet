@@ -22,6 +22,8 @@ var default_puzzle = @restored.default_puzzle else progress.first_unsolved()
 pub var level = level_at_loading()
 pub var game = game_at_loading(@level)
 
+pub live best = progress.best(@level.street())
+
 // A move counts at once, and the picture catches up. So no press is lost to an animation.
 pub var stride: Stride? = none
 

@@ -1,9 +1,8 @@
 // The player's best result in each street, which the browser keeps.
 import storage
-import ./pars
-import ./playing
 import ./rules/game { Game }
 import ./rules/level { PuzzleIndex }
+import ./rules/par { Par }
 import ./rules/puzzles
 import ./rules/records { Records }
 import ./rules/street { Street }
@@ -19,12 +18,10 @@ pub fn record(game: Game) { @saved.change(it => it.record(game)) }
 
 pub fn forget(street: Street) { @saved.change(it => it.forget(street)) }
 
-// Either the win or the par may come first, and the win may be another tab's.
-task note_par {
-  restart on playing.level, pars.finding, best(playing.level.street())
-
-  (street, par) = (playing.level.street(), copy (pars.finding else return))
-  if @records.lacks_par(street, par) { @saved.change(it => it.note_par(street, par)) }
+// Saves a par for its star, and leaves the storage alone unless that's news.
+pub fn note_par(street: Street, par: Par) {
+  moves = @records.par_to_note(street, par) else return
+  @saved.change(it => it.note_par(street, moves))
 }
 
 pub fn first_unsolved() -> PuzzleIndex {

@@ -151,21 +151,21 @@ pub fn reason(finding: Finding, street: Street, color: Color) -> Text {
   }
 }
 
-// What the briefing says of a street's par. `finding` is none while the search is going on.
-pub fn par(finding: Par?, best: Int?, is_winnable: Bool) -> Text {
-  spec exact = finding?.moves_given(best)
-  claim result.starts_with("Working out par…") == (finding is none)
+// What the briefing says of a street's par. `answer` is none while the search is going on.
+pub fn par(answer: Par?, best: Int?, is_winnable: Bool) -> Text {
+  spec exact = answer?.moves_given(best)
+  claim result.starts_with("Working out par…") == (answer is none)
   claim result.starts_with("There's no par")
-    == (finding is some(:matched | :ruled_out | :ran_out(_)))
+    == (answer is some(:matched | :ruled_out | :ran_out(_)))
   claim result.contains("may have no answer")
-    == (finding is none | some(:undecided(_)) and exact is none and not is_winnable)
+    == (answer is none | some(:undecided(_)) and exact is none and not is_winnable)
 
   claim if exact is some(count) {
     result.starts_with("This one is a {grade.of_par(count).title},")
       and result.ends_with(" {moves(count)}.")
   }
 
-  claim match finding {
+  claim match answer {
     some(:matched) => result.contains("matches already")
     some(:ruled_out) => result.contains("the remainders rule out every color")
     some(:ran_out(seen)) => result.ends_with(" ({seen.with_commas()} in all).")
@@ -175,7 +175,7 @@ pub fn par(finding: Par?, best: Int?, is_winnable: Bool) -> Text {
     some(:known(_, _)) | none => true
   }
 
-  match finding {
+  match answer {
     none if is_winnable => "Working out par…"
     none => "Working out par… This one may have no answer."
     some(:known(_, route)) => exact_par(route.size)

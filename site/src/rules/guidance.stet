@@ -178,7 +178,7 @@ pub fn knows_a_win(book: HintBook, game: Game) -> Bool {
     if is_lost(game.start) { a_dead_end_lasts(game, 0, done) }
   }
 
-  game.streets().any(street => book.has_route(street))
+  game.streets().any(street => book.has_route_from(street))
 }
 
 // Undoing as advised leads to a hint whose route wins, with no more searching.

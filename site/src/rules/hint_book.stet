@@ -88,7 +88,7 @@ pub fn HintBook.status(self, street: Street) -> Status {
 }
 
 // Whether a route from the street is known, even if a hint would still look for a shorter one.
-pub fn HintBook.has_route(self, street: Street) -> Bool {
+pub fn HintBook.has_route_from(self, street: Street) -> Bool {
   claim if result { not is_lost(street) }
   claim if @status(street) is :ready(:follow(_, _, _)) { result }
 

@@ -57,22 +57,23 @@ pub fn Records.record(edit self, game: Game) {
   @fewest_moves[code] = best
 }
 
-// Whether the street has a best, and this par would be news beside it.
-pub fn Records.lacks_par(self, street: Street, par: Par) -> Bool {
-  par.moves_given(@best(street)) is some(moves)
-    and @best(street) is not none
-    and @pars.get(notation.write(street)) != moves
+// The figure to save beside a street's best. It's none if that's saved already.
+pub fn Records.par_to_note(self, street: Street, par: Par) -> Int? {
+  spec figure = par.moves_given(@best(street))
+  spec is_news = @best(street) is not none and @pars.get(notation.write(street)) != figure
+  claim if is_news { result == figure } else { result is none }
+
+  best = try @best(street)
+  moves = try par.moves_given(best)
+  if @pars.get(notation.write(street)) == moves { none } else { moves }
 }
 
-pub fn Records.note_par(edit self, street: Street, par: Par) {
+// It does nothing for a street without a best, which another tab may just have removed.
+pub fn Records.note_par(edit self, street: Street, moves: Int) {
   claim identical(@fewest_moves, old @fewest_moves)
-  claim if @best(street) is not none and par.moves_given(@best(street)) is some(moves) {
-    @pars.get(notation.write(street)) == moves
-  }
+  claim if @best(street) is not none { @pars.get(notation.write(street)) == moves }
 
-  if @lacks_par(street, par) and par.moves_given(@best(street)) is some(moves) {
-    @pars[notation.write(street)] = moves
-  }
+  if @best(street) is not none { @pars[notation.write(street)] = moves }
 }
 
 pub fn Records.forget(edit self, street: Street) {

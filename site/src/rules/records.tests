@@ -12,6 +12,18 @@ test "only a shorter win replaces a best" {
   }
 }
 
+test "a par is noted once, and only beside a best" {
+  var records = Records()
+  par = Par.known(:blue, [1])
+  records.note_par(start, 1)
+  expect records == Records() and records.par_to_note(start, par) is none
+
+  records.record(played(start, [1]))
+  expect records.par_to_note(start, par) == 1
+  records.note_par(start, 1)
+  expect records.par_to_note(start, par) is none and records.streets_won()[0].is_at_par
+}
+
 test "nothing is earned without a win, with a move of Watch's, or on a street that starts matched" {
   var records = Records()
   records.record(played(start, [0, 0]))
