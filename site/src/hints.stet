@@ -29,8 +29,8 @@ pub live is_searching = @hint is some(:looking(_))
 
 // Whether no route was found from the street in play, so that the hint is about the earlier ones.
 // It may have its answer, or still be searching.
-pub live is_about_way_back = @hint
-  is some(:undo(_, _) | :unwinnable | :undecided(_) | :looking(:earlier(_) | :sweep))
+pub live is_about_way_back =
+  @hint is some(:undo(_, _) | :unwinnable | :undecided(_) | :looking(:earlier(_) | :sweep))
 
 pub live advises_undo = @hint is some(:undo(_, _))
 

@@ -54,7 +54,9 @@ fn read() -> Kept? {
   var kept = try json.try_decode<Kept>(try Storage.get(:session, key))
 
   // One didn't say which moves were Watch's. It could have made any but a puzzle's.
-  if kept.watched is none { kept.watched = if kept.puzzle is none { kept.moves.size } else { 0 } }
+  if kept.watched is none {
+    kept.watched = if kept.puzzle is none { kept.moves.size } else { 0 }
+  }
 
   // One kept no address, so any visit may be its reload.
   if kept.address is none {

@@ -119,6 +119,13 @@ fn way_back(book: HintBook, game: Game) -> Guidance {
     }
   }
 
+  // The remainders allow some color in play, so they did at the start too.
+  prove every color: Color {
+    remainders.rule_out(game.street, color) == remainders.rule_out(game.start, color)
+  } by {
+    remainders.a_route_keeps_the_ruling(game.start, game.moves, color)
+  }
+
   if first_dead == 0 { :unwinnable } else { :undecided(is_dead_end) }
 }
 
@@ -130,6 +137,13 @@ fn first_dead_end(game: Game, known: [Status]) -> Int {
   proved require known.size == game.moves.size + 1
   proved require every done in 0..known.size {
     if known[done] is :ready(hint) { hint.is_true_of(game.street_after(done)) }
+  }
+
+  claim 0 <= result <= known.size
+  claim every done in 0..result { known[done] is not :ready(:ran_out) }
+  claim every done in result..known.size { is_lost(game.street_after(done)) }
+  claim if result < known.size {
+    any color: Color { not remainders.rule_out(game.street, color) }
   }
 
   first_dead = known.find_where(it => it is :ready(:ran_out)) else return known.size

@@ -165,6 +165,8 @@ pub fn HintBook.learn_brink(edit self, game: Game, brink: Brink) {
     :winnable(done, color, route) => @remember_route(streets[done], color, route, true)
     // At least as much follows from each earlier street, so those need no sweep of their own.
     :undecided(done) => for earlier in 0..=done {
+      invariant keeps_promises(old @entries, @entries)
+
       proof an_earlier_street_leads_to_as_many(game, earlier, done, promised.deep_size)
       @entries.get_or_insert(streets[earlier], Entry {}).is_too_vast = true
     }
