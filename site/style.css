@@ -7,6 +7,8 @@
   --radius: 10px;
   --panel: #171f2f;
   --mint: #7fdcc8;
+  --gold: #ffd98a;
+  --soft-text: #c3cddd;
 }
 
 /* These are the painter's colors too, in paint/umbrella.stet. */
@@ -55,8 +57,12 @@ h3 {
 
 /* Each screen has the avenue, a toolbar under it, and a column of notes beside both. */
 .screen {
+  --notes-width: 340px;
   display: grid;
-  grid-template: "avenue notes" minmax(0, 1fr) "toolbar notes" auto / minmax(0, 1fr) 340px;
+  grid-template:
+    "avenue notes" minmax(0, 1fr)
+    "toolbar notes" auto
+    / minmax(0, 1fr) var(--notes-width);
   gap: 14px 24px;
 }
 
@@ -88,11 +94,27 @@ h3 {
 
 .briefing p {
   margin: 0;
-  color: #c3cddd;
+  color: var(--soft-text);
+}
+
+/* In a wide but short window, messages get a place above the notes. */
+@media (width > 860px) and (height < 760px) {
+  .screen {
+    grid-template:
+      "avenue message" auto
+      "avenue notes" minmax(0, 1fr)
+      "toolbar notes" auto
+      / minmax(0, 1fr) var(--notes-width);
+    row-gap: 0;
+  }
+
+  .toolbar {
+    margin-top: 14px;
+  }
 }
 
 /* On a narrow screen it's all one column that scrolls, and messages go under the avenue. */
-@media (max-width: 860px) {
+@media (width <= 860px) {
   .page {
     gap: 10px;
     height: auto;
@@ -113,4 +135,59 @@ h3 {
     gap: 10px;
     margin-top: 12px;
   }
+}
+
+/* A link with a picture of its street, and beside that a mark of how well it has been won. */
+.tiles {
+  display: grid;
+  gap: 6px;
+  margin: 0;
+  padding: 0;
+  list-style: none;
+}
+
+.tiles > li {
+  margin: 0;
+}
+
+.tile {
+  display: flex;
+  align-items: center;
+  border: 1px solid transparent;
+  border-radius: 10px;
+  outline-offset: -2px;
+  color: var(--soft-text);
+  text-decoration: none;
+}
+
+.tile:hover {
+  background: #222d43;
+}
+
+.tile[aria-current] {
+  border-color: var(--mint);
+  color: var(--foreground);
+}
+
+.tile > svg {
+  flex: 1;
+  min-width: 0;
+  height: 40px;
+}
+
+.tile .mark {
+  display: grid;
+  flex: none;
+  justify-items: center;
+}
+
+.tile .mark svg {
+  width: 13px;
+  height: 13px;
+  color: var(--mint);
+}
+
+.tile.at-par .mark svg {
+  color: var(--gold);
+  fill: currentColor;
 }

@@ -21,7 +21,7 @@ nav {
 nav a {
   padding: 6px 16px;
   border-radius: 999px;
-  color: #c3cddd;
+  color: var(--soft-text);
   font-weight: 600;
   text-decoration: none;
 }
@@ -37,7 +37,7 @@ nav a[aria-current] {
   margin-left: auto;
 }
 
-@media (max-width: 720px) {
+@media (width <= 720px) {
   header {
     column-gap: 4px;
   }

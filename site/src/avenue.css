@@ -35,7 +35,7 @@ canvas {
 }
 
 /* The height suits the street, since the width is what limits it here. */
-@media (max-width: 860px) {
+@media (width <= 860px) {
   .avenue {
     height: min(100vw / (var(--length) + 2.1) * (var(--lanes) + 2.8), max(70svh, 280px));
     margin-inline: -12px;

@@ -35,5 +35,5 @@ h2 {
 
 p {
   margin: 0 0 10px;
-  color: #c3cddd;
+  color: var(--soft-text);
 }

@@ -25,10 +25,10 @@ button {
 }
 
 .awaited {
-  box-shadow: inset 0 0 0 2px #ffd98a;
+  box-shadow: inset 0 0 0 2px var(--gold);
 }
 
 small {
-  color: #c3cddd;
+  color: var(--soft-text);
   font-weight: 400;
 }

@@ -23,7 +23,7 @@
 
 .lane.hinted,
 .toolbar .hinted {
-  --sign-color: #ffd98a;
+  --sign-color: var(--gold);
   --sign-text: #12272b;
 }
 
@@ -99,21 +99,8 @@
   }
 }
 
-/* In a short one, the sidewalk is too narrow, so a hint goes above the notes. */
+/* In a wide but short window, the sidewalk is too narrow, so a hint goes above the notes. */
 @media (width > 860px) and (height < 760px) {
-  .screen {
-    grid-template:
-      "avenue message" auto
-      "avenue notes" minmax(0, 1fr)
-      "toolbar notes" auto
-      / minmax(0, 1fr) 340px;
-    row-gap: 0;
-  }
-
-  .toolbar {
-    margin-top: 14px;
-  }
-
   .hint-place {
     grid-area: message;
     place-self: stretch;
@@ -124,7 +111,8 @@
   }
 }
 
-@media (max-width: 860px) {
+/* On a narrow screen, a hint goes below the buttons. */
+@media (width <= 860px) {
   .toolbar .row {
     align-self: start;
   }
@@ -148,7 +136,7 @@
   }
 }
 
-@media (max-width: 560px) {
+@media (width <= 560px) {
   .toolbar > * {
     width: 100%;
     justify-content: center;
@@ -163,7 +151,7 @@
   }
 }
 
-@media (max-width: 400px) {
+@media (width <= 400px) {
   .hint-place {
     --hint-lines: 4;
   }

@@ -9,7 +9,7 @@ import ./thumbnail { Thumbnail }
 pub view PuzzleList() {
   <nav aria-label="Puzzles">
     <h3>"Puzzles"</h3>
-    <ul>
+    <ul class="tiles">
       for index, puzzle in puzzles.all key index {
         <li><PuzzleLink index={index} puzzle={puzzle}/></li>
       }
@@ -24,13 +24,14 @@ view PuzzleLink(index: Int, puzzle: Puzzle) {
   live standing = if @is_at_par { ", solved at par" } else if @is_solved { ", solved" } else { "" }
 
   <a
+    class="tile"
     href={@level.address()}
     class.solved={@is_solved}
     class.at-par={@is_at_par}
     aria-label="Puzzle {index + 1}: {puzzle.name}{@standing}"
     aria-current={if playing.level == @level { "page" }}
   >
-    <span class="number">
+    <span class="mark number">
       "{index + 1}"
       if @is_solved {
         <Icon name={if @is_at_par { icons.star } else { icons.check }}/>

@@ -14,7 +14,7 @@ pub view StreetsWon() {
     if progress.streets_won.is_empty() {
       <p class="muted">"Win a street that isn't one of the puzzles, and it's listed here."</p>
     } else {
-      <ul>
+      <ul class="tiles">
         for index, won in progress.streets_won { <Entry number={index + 1} won={won}/> }
       </ul>
     }
@@ -27,13 +27,15 @@ view Entry(number: Int, won: StreetWon) {
 
   <li>
     <a
+      class="tile"
       href={@level.address()}
+      class.at-par={won.is_at_par}
       aria-label="Street {number}, best {won.best}{@standing}"
       aria-description={wording.street(won.street)}
       aria-current={if playing.level == @level { "page" }}
     >
       <Thumbnail street={won.street}/>
-      <span class="best">
+      <span class="mark best">
         <span>"Best {won.best}"</span>
         if won.is_at_par { <Icon name={icons.star}/> }
       </span>

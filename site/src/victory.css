@@ -23,7 +23,7 @@ h2 {
 
 p {
   margin: 0;
-  color: #c3cddd;
+  color: var(--soft-text);
 }
 
 /* The card waits for the last move to play out, and takes no press while it's unseen.
@@ -42,7 +42,7 @@ p {
   }
 }
 
-@media (max-width: 860px) {
+@media (width <= 860px) {
   .victory {
     grid-area: message;
     place-self: stretch;

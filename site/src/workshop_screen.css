@@ -93,7 +93,7 @@
   flex: 1;
 }
 
-@media (max-width: 560px) {
+@media (width <= 560px) {
   .toolbar > * {
     width: 100%;
   }
