@@ -1,5 +1,4 @@
-// How many arrangements a street leads to. Claims use these counts to say when a search may give
-// up.
+// How many arrangements a street leads to, by which claims say when a search may give up.
 import ./game { Game }
 import ./route { AnyRoute, end_of }
 import ./route_lemmas { routes_join }

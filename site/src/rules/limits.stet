@@ -11,7 +11,7 @@
 //   Inquiry     A Survey for one color, and a Scout if that gives up. With `first_limits`, it's the
 //               first search, for a verdict or a hint. With `further_limits`, it's the workshop
 //               looking further at what that left undecided.
-//   ParSearch   A Survey for any color, up to `deep_limit`. Play runs it on any street but a puzzle.
+//   ParSearch   A Survey for any color, up to `deep_limit`. Play runs it, except on a puzzle.
 //   Sweep       A Flood back through a game, up to `deep_limit`, and a ParSearch for the route if
 //               that comes on a win. Hint runs it where the first search gives up with no route.
 //
